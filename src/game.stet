@@ -1,0 +1,145 @@
+// The rules. A Game can only be set up by `Game.new`, and only changed by `Game.play`.
+import ./pilgrims { Group, Steward, group_count, group_sizes, groups_each, pace }
+import ./road { Chariot, Post, Road, last_post }
+
+pub type GroupId = Int where 0 <= it < group_count
+pub type Groups = [Group; group_count]
+
+pub type Action = walk(Post) | pull(Chariot)
+pub data Move { group: GroupId, action: Action }
+
+pub type Refusal =
+  | not_your_turn
+  | already_holding
+  | already_retired
+  | already_there
+  | too_far
+  | turning_round
+  | no_rope_that_way
+  | out_of_reach
+
+pub type Game { pub readonly road: Road, pub readonly groups: Groups, pub readonly turn: Steward }
+
+// Both stewards' groups of one size start at the same post, so neither has the better ground.
+pub fn Game.new(posts: [Post; groups_each]) -> Game {
+  var groups: Groups =
+    [Group { steward: :you, hundreds: 1, post: 0, status: :waiting(none) }; group_count]
+  for id in 0..group_count {
+    groups[id] = Group {
+      steward: if id < groups_each { :you } else { :rival },
+      hundreds: group_sizes[id % groups_each],
+      post: posts[id % groups_each],
+      status: :waiting(none),
+    }
+  }
+
+  Game { road: Road.new(), groups, turn: :you }
+}
+
+fn hands_on(groups: [Group], chariot: Chariot) -> Int {
+  groups.sum(group => if group.holds(chariot) { Int(group.hundreds) } else { 0 })
+}
+
+// The hundreds of pilgrims, from both sides, who hold this chariot's ropes.
+pub fn Game.hands(self, chariot: Chariot) -> Int { hands_on(@groups, chariot) }
+
+// The hundreds of pilgrims that this steward has given a turn.
+pub fn Game.score(self, steward: Steward) -> Int {
+  @groups.sum(group => if group.steward == steward and group.status is :retired {
+    Int(group.hundreds)
+  } else {
+    0
+  })
+}
+
+pub fn Game.is_over(self) -> Bool { @road.have_all_arrived() }
+
+// Returns none if the stewards are level.
+pub fn Game.leader(self) -> Steward? {
+  lead = @score(:you) - @score(:rival)
+  if lead > 0 { :you } else if lead < 0 { :rival } else { none }
+}
+
+// Returns the reason that a move isn't allowed, or none if it is.
+pub fn Game.refusal(self, move: Move) -> Refusal? {
+  group = @groups[move.group]
+  if group.steward != @turn { return :not_your_turn }
+  if group.status is :retired { return :already_retired }
+  :waiting(last_heading) = group.status else return :already_holding
+
+  match move.action {
+    :pull(chariot) => if not @road.reaches(chariot, group.post) { return :out_of_reach }
+    :walk(post) => {
+      heading = group.heading_to(post)
+      if post == group.post { return :already_there }
+      if (post - group.post).abs() > pace(group.hundreds) { return :too_far }
+
+      // Without these two, a steward who's losing could wander about for ever.
+      if last_heading is some(last) and last != heading { return :turning_round }
+      if not @road.leads_to_rope(post, heading) { return :no_rope_that_way }
+    }
+  }
+
+  none
+}
+
+// Lists pulls before walks, and larger groups first, which is the best order for a search.
+pub fn Game.legal_moves(self) -> List<Move> {
+  var moves = List<Move>()
+  for group in reverse 0..group_count {
+    for chariot in Chariot.all { @offer(Move { group, action: :pull(chariot) }, edit moves) }
+  }
+
+  for group in reverse 0..group_count {
+    for post in 0..last_post + 1 { @offer(Move { group, action: :walk(post) }, edit moves) }
+  }
+
+  moves
+}
+
+fn Game.offer(self, move: Move, edit moves: List<Move>) {
+  if @refusal(move) is none { moves.push(move) }
+}
+
+pub fn Game.play(edit self, move: Move) {
+  if @refusal(move) is some(reason) { fail reason }
+
+  var groups = @groups, road = @road
+  match move.action {
+    :walk(post) => {
+      group = groups[move.group]
+      groups[move.group] = Group { ..group, post, status: :waiting(group.heading_to(post)) }
+    }
+    :pull(chariot) => {
+      groups[move.group].status = :holding(chariot)
+      if hands_on(groups, chariot) >= chariot.wheels {
+        road.roll(chariot)
+        for edit group in groups { group = after_haul(group, chariot) }
+      }
+    }
+  }
+
+  self = Game { road, groups, turn: next_turn(groups, @turn) }
+}
+
+// Those who pulled retire, and those who wait are free to turn round.
+fn after_haul(group: Group, chariot: Chariot) -> Group {
+  if group.holds(chariot) { return Group { ..group, status: :retired } }
+  if group.is_waiting() { Group { ..group, status: :waiting(none) } } else { group }
+}
+
+// A steward with nobody left waiting is skipped.
+fn next_turn(groups: [Group], mover: Steward) -> Steward {
+  if has_waiting(groups, mover.other()) { mover.other() } else { mover }
+}
+
+fn has_waiting(groups: [Group], steward: Steward) -> Bool {
+  groups.any(group => group.steward == steward and group.is_waiting())
+}
+
+// The position that a legal move leads to.
+pub fn Game.after(self, move: Move) -> Game {
+  var next = self
+  next.play(move) catch _ { panic("the move should have been a legal one") }
+  next
+}
