@@ -1,4 +1,6 @@
 // The rules. A Game can only be set up by `Game.new`, and only changed by `Game.play`.
+part promises
+
 import ./pilgrims { Group, Steward, group_count, group_sizes, groups_each, pace }
 import ./road { Chariot, Post, Road, last_post }
 

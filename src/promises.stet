@@ -1,0 +1,70 @@
+// What a player can rely on, for every position and every legal move.
+part of game
+
+// A chariot rolls to its next stop exactly when this move brings its hands up to its wheels.
+pub proof fn rolls_exactly_when_enough_pull(game: Game, move: Move, chariot: Chariot) {
+  require game.refusal(move) is none
+
+  claim game.after(move).road.post(chariot)
+    == if fills(game, move, chariot) {
+      min(game.road.post(chariot) + 4, 12)
+    } else {
+      game.road.post(chariot)
+    }
+
+  claim game.after(move).road.post(chariot) >= game.road.post(chariot)
+  claim if fills(game, move, chariot) {
+    game.after(move).road.post(chariot) > game.road.post(chariot)
+  }
+}
+
+pub proof fn ropes_roll_out_of_reach(game: Game, move: Move, chariot: Chariot, post: Post) {
+  require game.refusal(move) is none, fills(game, move, chariot), game.road.reaches(chariot, post)
+
+  claim not game.after(move).road.reaches(chariot, post)
+}
+
+// A group retires exactly when a chariot that it's pulling rolls, and stays retired.
+pub proof fn only_those_who_pulled_retire(game: Game, move: Move, id: GroupId) {
+  require game.refusal(move) is none
+
+  claim (game.after(move).groups[id].status is :retired)
+    == (game.groups[id].status is :retired or any chariot: Chariot {
+      pulls(game, move, id, chariot) and fills(game, move, chariot)
+    })
+
+  claim every chariot: Chariot {
+    game.after(move).groups[id].holds(chariot)
+      == (pulls(game, move, id, chariot) and not fills(game, move, chariot))
+  }
+}
+
+pub proof fn nobody_is_lost(game: Game, move: Move, id: GroupId) {
+  require game.refusal(move) is none
+
+  claim game.after(move).groups[id].hundreds == game.groups[id].hundreds
+  claim game.after(move).groups[id].steward == game.groups[id].steward
+  claim if id != move.group { game.after(move).groups[id].post == game.groups[id].post }
+}
+
+pub proof fn more_turns_win(game: Game, steward: Steward) {
+  claim game.score(steward) == turns_given(game, steward)
+  claim (game.leader() == steward)
+    == (turns_given(game, steward) > turns_given(game, steward.other()))
+}
+
+spec fn turns_given(game: Game, steward: Steward) -> Int {
+  game.groups
+    .filter(group => group.steward == steward and group.status is :retired)
+    .sum(group => Int(group.hundreds))
+}
+
+spec fn fills(game: Game, move: Move, chariot: Chariot) -> Bool {
+  move.action == :pull(chariot)
+    and game.hands(chariot) + game.groups[move.group].hundreds >= chariot.wheels
+}
+
+spec fn pulls(game: Game, move: Move, id: GroupId, chariot: Chariot) -> Bool {
+  game.groups[id].status == :holding(chariot)
+    or (id == move.group and move.action == :pull(chariot))
+}
