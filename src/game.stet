@@ -1,5 +1,5 @@
-// The rules. A Game can only be set up by `Game.new`, and only changed by `Game.play`.
-part promises
+// The rules. A Game can only be set up by `Game.new`, and only changed by a legal move.
+part arrival, promises
 
 import ./pilgrims { Group, Steward, group_count, group_sizes, groups_each, pace }
 import ./road { Chariot, Post, Road, last_post }
@@ -21,9 +21,25 @@ pub type Refusal =
   | out_of_reach
 
 pub type Game { pub readonly road: Road, pub readonly groups: Groups, pub readonly turn: Steward }
+  // No chariot stands still with enough hands, and nobody is left holding one that has arrived.
+  claim every chariot: Chariot { hands_on(@groups, chariot) < chariot.wheels }
+  claim every group in @groups {
+    if group.status is :holding(chariot) { not @road.has_arrived(chariot) }
+  }
+
+  // The next three keep the festival from stalling. There are enough pilgrims left for every haul,
+  // none of them is walking away from all the ropes, and the turn is with a steward who has some.
+  claim reserve(@groups) >= Chariot.all.sum(chariot => most_needed(@road, @groups, chariot))
+  claim every group in @groups {
+    if group.status is :waiting(some(heading)) { @road.leads_to_rope(group.post, heading) }
+  }
+  claim has_waiting(@groups, @turn) or not has_waiting(@groups, @turn.other())
 
 // Both stewards' groups of one size start at the same post, so neither has the better ground.
 pub fn Game.new(posts: [Post; groups_each]) -> Game {
+  claim not result.is_over()
+  claim every group in result.groups { group.is_waiting() }
+
   var groups: Groups =
     [Group { steward: :you, hundreds: 1, post: 0, status: :waiting(none) }; group_count]
   for id in 0..group_count {
@@ -85,26 +101,53 @@ pub fn Game.refusal(self, move: Move) -> Refusal? {
   none
 }
 
-// Lists pulls before walks, and larger groups first, which is the best order for a search.
 pub fn Game.legal_moves(self) -> List<Move> {
-  var moves = List<Move>()
-  for group in reverse 0..group_count {
-    for chariot in Chariot.all { @offer(Move { group, action: :pull(chariot) }, edit moves) }
-  }
+  claim every move: Move { result.has(move) == (@refusal(move) is none) }
 
-  for group in reverse 0..group_count {
-    for post in 0..last_post + 1 { @offer(Move { group, action: :walk(post) }, edit moves) }
+  var moves = List<Move>()
+  for id, group in @groups {
+    invariant every move: Move {
+      moves.has(move) == (move.group < id and @refusal(move) is none)
+    }
+
+    if group.steward == @turn and group.is_waiting() { moves.append(@moves_of(id)) }
   }
 
   moves
 }
 
-fn Game.offer(self, move: Move, edit moves: List<Move>) {
-  if @refusal(move) is none { moves.push(move) }
+pub fn Game.moves_of(self, group: GroupId) -> List<Move> {
+  claim every move: Move {
+    result.has(move) == (move.group == group and @refusal(move) is none)
+  }
+
+  var moves = List<Move>()
+  for chariot in Chariot.all { moves.push(Move { group, action: :pull(chariot) }) }
+  for post in 0..last_post + 1 {
+    invariant every move: Move {
+      moves.has(move) == (move.group == group and not (move.action is :walk(to) and to >= post))
+    }
+
+    moves.push(Move { group, action: :walk(post) })
+  }
+
+  moves.retain(move => @refusal(move) is none)
+  moves
 }
 
 pub fn Game.play(edit self, move: Move) {
+  claim never panics
+  claim terminates
+  claim fails == ((old self).refusal(move) is not none)
+  claim if fails { self == old self }
+
   if @refusal(move) is some(reason) { fail reason }
+  self = @after(move)
+}
+
+// The position that a legal move leads to.
+pub fn Game.after(self, move: Move) -> Game {
+  proved require @refusal(move) is none
 
   var groups = @groups, road = @road
   match move.action {
@@ -121,7 +164,7 @@ pub fn Game.play(edit self, move: Move) {
     }
   }
 
-  self = Game { road, groups, turn: next_turn(groups, @turn) }
+  Game { road, groups, turn: next_turn(groups, @turn) }
 }
 
 // Those who pulled retire, and those who wait are free to turn round.
@@ -137,11 +180,4 @@ fn next_turn(groups: [Group], mover: Steward) -> Steward {
 
 fn has_waiting(groups: [Group], steward: Steward) -> Bool {
   groups.any(group => group.steward == steward and group.is_waiting())
-}
-
-// The position that a legal move leads to.
-pub fn Game.after(self, move: Move) -> Game {
-  var next = self
-  next.play(move) catch _ { panic("the move should have been a legal one") }
-  next
 }
