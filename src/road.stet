@@ -42,6 +42,10 @@ pub fn Road.reaches(self, chariot: Chariot, post: Post) -> Bool {
   @post(chariot) < post <= @post(chariot) + rope_length
 }
 
+pub fn Road.ropes_at(self, post: Post) -> List<Chariot> {
+  Chariot.all.filter(chariot => @reaches(chariot, post))
+}
+
 // Says whether there's a rope at this post, or anywhere beyond it in that direction.
 pub fn Road.leads_to_rope(self, post: Post, heading: Heading) -> Bool {
   Chariot.all.any(
