@@ -1,0 +1,89 @@
+// How the rival chooses a move, and how he chooses a hint: an alpha-beta search.
+import ./game { Game, Move }
+import ./pilgrims { Group, Steward, pace }
+import ./road { Chariot, Post, Road, last_post, rope_length }
+
+// The depth counts both stewards' moves.
+pub table Skill | depth: Int {
+  gentle        | 2
+  shrewd        | 4
+  masterly      | 6
+}
+
+// A group is worth its size times its chance of a turn, in sixteenths.
+const certain = 16
+const chance_at_rope = 10
+const chance_one_walk_away = 7
+
+const beyond_any_lead = 1_000_000
+
+// Returns none once the game is over. It sees only the road that the player sees, and has no dice.
+pub fn best_move(game: Game, depth: Int) -> Move? uses nothing {
+  claim if result is some(move) { game.refusal(move) is none }
+  claim (result is none) == game.legal_moves().is_empty()
+
+  var best: Move? = none, best_value = -beyond_any_lead
+  for move in likeliest_first(game) {
+    value = foresee(game.after(move), game.turn, depth - 1, best_value, beyond_any_lead)
+    if best is none or value > best_value {
+      best = move
+      best_value = value
+    }
+  }
+
+  best
+}
+
+// The steward's outlook after `depth` more moves of best play. It's only exact between `floor` and
+// `ceiling`, since one side or the other can already avoid anything outside those.
+fn foresee(game: Game, steward: Steward, depth: Int, floor: Int, ceiling: Int) -> Int {
+  if depth <= 0 or game.is_over() { return outlook(game, steward) }
+
+  var low = floor, high = ceiling
+  moves = if depth > 1 { likeliest_first(game) } else { game.legal_moves().reversed() }
+  for move in moves {
+    value = foresee(game.after(move), steward, depth - 1, low, high)
+    if game.turn == steward { low = max(low, value) } else { high = min(high, value) }
+    if low >= high { break }
+  }
+
+  if game.turn == steward { low } else { high }
+}
+
+// Trying good moves first lets the search skip most of the others. It also settles ties in favor of
+// getting on with it.
+fn likeliest_first(game: Game) -> List<Move> {
+  claim is_permutation(result, game.legal_moves())
+
+  var rated = game.legal_moves().map(move => (move, outlook(game.after(move), game.turn)))
+  rated.sort_by(((_, value)) => -value)
+  rated.map(((move, _)) => move)
+}
+
+// How far ahead the steward can expect to finish, in sixteenths of a hundred pilgrims.
+fn outlook(game: Game, steward: Steward) -> Int {
+  game.groups.sum(group => {
+    worth = group.hundreds * chance(game.road, group)
+    if group.steward == steward { worth } else { -worth }
+  })
+}
+
+fn chance(road: Road, group: Group) -> Int {
+  // Every chariot arrives, so a group that holds a rope is as good as retired.
+  if not group.is_waiting() { return certain }
+  if road.have_all_arrived() { return 0 }
+
+  walks = posts_to_rope(road, group.post).ceil_div(pace(group.hundreds))
+  if walks == 0 { chance_at_rope } else { max(chance_one_walk_away - (walks - 1), 0) }
+}
+
+fn posts_to_rope(road: Road, post: Post) -> Int {
+  var nearest = last_post
+  for chariot in Chariot.all {
+    if road.has_arrived(chariot) { continue }
+    ahead = post - road.post(chariot)
+    nearest = min(nearest, (ahead - ahead.clamp(1, rope_length)).abs())
+  }
+
+  nearest
+}

@@ -1,0 +1,42 @@
+import random
+import ./positions { everyone_at, move_of, played }
+import ./setup { deal }
+
+// A search that skips nothing.
+fn minimax(game: Game, steward: Steward, depth: Int) -> Int {
+  if depth == 0 or game.is_over() { return outlook(game, steward) }
+  values = game.legal_moves().map(move => minimax(game.after(move), steward, depth - 1))
+  (if game.turn == steward { values.max() } else { values.min() }) else panic("there's no move")
+}
+
+fn any_move(game: Game, edit rng: random.Rng) -> Move {
+  rng.choice(game.legal_moves()) else panic("there's no move")
+}
+
+test "skipping moves never costs him the best one" {
+  day = each(u32(1), 2, 3)
+  var game = deal(day), rng = random.new(day)
+  while best_move(game, 3) is some(best) {
+    if game.legal_moves().size <= 20 {
+      expect minimax(game.after(best), game.turn, 2) == minimax(game, game.turn, 3)
+    }
+
+    game = game.after(any_move(game, edit rng))
+  }
+}
+
+test "even when he's gentle, he beats a steward who moves at random" {
+  day = each(0..10)
+  var game = deal(u32(day)), rng = random.new(day)
+  while best_move(game, Skill.gentle.depth) is some(best) {
+    game = game.after(if game.turn is :rival { best } else { any_move(game, edit rng) })
+  }
+
+  expect game.is_over() and game.leader() == :rival
+}
+
+test "he sets a chariot off early when your biggest crowd reaches its ropes" {
+  start = Game.new([5, 5, 0, 0, 5, 0, 0, 0, 0, 12, 12, 12, 7])
+  game = played(start, [(6, :pull(:taladhwaja)), (6, :pull(:taladhwaja)), (20, :walk(6))])
+  expect best_move(game, each(Skill.gentle, Skill.shrewd).depth)?.action == :pull(:taladhwaja)
+}
