@@ -1,0 +1,82 @@
+// What the player can type, and which move it means.
+import ./game { Game, GroupId, Move }
+import ./pilgrims { Hundreds, group_sizes }
+import ./road { Chariot, Post }
+
+pub type Order = walk(Hundreds, Post) | pull(Hundreds, Chariot?)
+pub type Command = order(Order) | moves | hint | road | help | quit
+
+pub table Mistake | message: Str {
+  unknown_command | "Try 'walk 800 to 5', 'pull 800', 'moves', 'hint', 'road', 'help' or 'quit'."
+  unknown_group   | "Name a group by its size, as it's written below the road."
+  unknown_post    | "The posts are numbered from 0 to 12."
+  unknown_chariot | "The chariots are Taladhwaja, Darpadalana and Nandighosha, or t, d and n."
+  which_rope      | "Two chariots' ropes lie there. Add the name of one, or its first letter."
+}
+
+pub fn parse(line: Str) -> Command {
+  plain = line.lower_ascii().replace(",", "")
+  words = plain.words().filter(word => word != "to" and word != "post")
+  match words {
+    ["walk" | "w", group, post] => :order(:walk(parse_group(group), parse_post(post)))
+    ["pull" | "p", group] => :order(:pull(parse_group(group), none))
+    ["pull" | "p", group, chariot] => :order(:pull(parse_group(group), parse_chariot(chariot)))
+    ["moves" | "m"] => :moves
+    ["hint"] => :hint
+    ["road" | "r"] | [] => :road
+    ["help" | "?"] => :help
+    ["quit" | "q"] => :quit
+    else => fail Mistake.unknown_command
+  }
+}
+
+fn parse_group(word: Str) -> Hundreds {
+  group_sizes.first_where(hundreds => word.to_int() == 100 * hundreds)
+    else fail Mistake.unknown_group
+}
+
+// A sign is refused, since someone who types +2 means two posts on, and not post 2.
+fn parse_post(word: Str) -> Post {
+  number = word.parse_digits(10) else fail Mistake.unknown_post
+  Post.of(number) else fail Mistake.unknown_post
+}
+
+fn parse_chariot(word: Str) -> Chariot {
+  Chariot.all.first_where(chariot => chariot.name.starts_with(word))
+    else fail Mistake.unknown_chariot
+}
+
+// Whether the move is allowed is for the rules to say.
+pub fn Order.as_move(self, game: Game) -> Move {
+  match self {
+    :walk(hundreds, post) => Move { group: your_group(game, hundreds), action: :walk(post) }
+    :pull(hundreds, named) => {
+      group = your_group(game, hundreds)
+      Move { group, action: :pull(named else only_rope_at(game, game.groups[group].post)) }
+    }
+  }
+}
+
+fn your_group(game: Game, hundreds: Hundreds) -> GroupId {
+  game.groups.find_where(group => group.steward is :you and group.hundreds == hundreds)
+    else panic("each steward has a group of each size")
+}
+
+fn only_rope_at(game: Game, post: Post) -> Chariot {
+  match game.road.ropes_at(post) {
+    [chariot] => chariot
+    [] => :taladhwaja  // The rules will refuse any of the three, and for the same reason.
+    else => fail Mistake.which_rope
+  }
+}
+
+// What the player would type to make this move.
+pub fn spelling(game: Game, move: Move) -> Text {
+  group = game.groups[move.group]
+  size = 100 * group.hundreds
+  match move.action {
+    :walk(post) => "walk {size} to {post}"
+    :pull(_) if game.road.ropes_at(group.post).size == 1 => "pull {size}"
+    :pull(chariot) => "pull {size} {chariot.name}"
+  }
+}
