@@ -1,0 +1,35 @@
+import ./game { Action }
+import ./positions { everyone_at, move_of, played }
+
+fn told(game: Game, hundreds: Int, action: Action) -> Text {
+  move = move_of(game, hundreds, action)
+  tell_move(game, move, game.after(move))
+}
+
+expect told(everyone_at(9), 2, :walk(7)) == "Your 200 from Pipili walk from post 9 to post 7."
+expect told(everyone_at(9), 2, :walk(6)).ends_with("to post 6, beside the ropes of Taladhwaja.")
+
+expect told(everyone_at(5), 12, :pull(:taladhwaja))
+  == "Your 1,200 from Sambalpur take up a rope of Taladhwaja. It needs 200 more."
+
+test "a haul says who pulled, and who was left behind" {
+  start = Game.new([5, 0, 0, 0, 0, 0, 0, 0, 0, 0, 5, 0, 6])
+  game = played(start, [(12, :pull(:taladhwaja))])
+  expect told(game, 2, :pull(:taladhwaja))
+    == "Madhab Babu's 200 from Raghurajpur take up a rope of Taladhwaja. Gongs ring, 14 wheels"
+      + " turn, and it rolls to post 8! 1,200 of yours and 200 of his retire happy. The ropes"
+      + " slide away from 2,200 of yours and 3,200 of his, who are left holding their coconuts."
+}
+
+test "nobody is stranded while another chariot's ropes are at hand" {
+  start = Game.new([5, 5, 5, 5, 5, 5, 5, 5, 5, 5, 5, 5, 1])
+  game = played(start, [(20, :pull(:nandighosha))])
+  expect told(game, 15, :pull(:taladhwaja)).ends_with("post 8! 1,500 of his retire happy.")
+}
+
+test "the ending names whoever gave more pilgrims a turn" {
+  (his, verdict) =
+    each((7, "700. You win!"), (8, "800. You share the day."), (9, "900. Madhab Babu wins."))
+  game = played(everyone_at(5), [(8, :pull(:taladhwaja)), (his, :pull(:taladhwaja))])
+  expect tell_ending(game).contains("You gave 800 pilgrims a turn, and Madhab Babu gave {verdict}")
+}
