@@ -83,7 +83,7 @@ fn lanes(game: Game) -> List<Text> {
 
     // The caption goes beyond the ropes while there's room, and then behind the chariot.
     for row, line in caption(game, chariot) {
-      column = if left < page_width / 2 {
+      column = if game.road.post(chariot) < last_post / 2 {
         left + post_width + rope_width + 1
       } else {
         left - 2 - line.char_count()

@@ -51,3 +51,9 @@ test "each side's pullers stand along the rope, beside what's still needed" {
     `               ├▹        o o o ⠉⠉⠉⠉`,
   ]
 }
+
+test "the longest caption fits when its chariot is halfway along" {
+  start = Game.new([7, 7, 7, 7, 7, 7, 7, 7, 7, 7, 7, 7, 3])
+  game = played(start, [(20, :pull(:darpadalana)), (11, :pull(:darpadalana))])
+  expect picture(game).all(line => line.char_count() < 80)
+}

@@ -1,0 +1,158 @@
+// One game as a conversation: it takes a line from the player, and returns the lines to print.
+import unicode/wrapping
+import ./commands { Order }
+import ./drawing
+import ./game { Game, Move }
+import ./names
+import ./search { Skill }
+import ./setup
+import ./story
+
+const how_to_move = """
+    walk 800 to 5   walks your group of 800 to post 5 (or: w 800 5)
+    pull 800        hands it a rope, if one (~~~) lies at its post (or: p 800)
+    moves, hint, road, help, quit
+  """
+
+const rules = """
+  Give more pilgrims a turn than your rival before all three chariots arrive.
+  On your move, walk one group or hand it a rope. You can't pass.
+
+  ROPES lie along the two posts ahead of a chariot. A group that takes one holds
+  on until the chariot has the hands it needs, from either side. Then it rolls
+  four posts, or as far as the temple, and takes its ropes with it. Everyone who
+  pulled retires and counts, however many more than enough there were. Where two
+  chariots' ropes meet, say which: pull 800 nandighosha (or: p 800 n).
+
+  WALKS are up to 3 posts for 200 to 500 pilgrims, 2 posts for 600 to 1,000, and
+  1 post for larger crowds. A group walks either way, but only toward a rope, and
+  never past the last. Then it's marked ‹ or ›, and can't turn round until some
+  chariot rolls.
+
+  CUNNING: a crowd needs one move to reach a rope and another to take it. In
+  between, a small party can finish the haul. Or wait where the ropes will be
+  next, and let your rival's crowds bring them to you.
+  """
+
+pub type Session { game: Game, day: u32, skill: Skill, has_left: Bool = false }
+
+pub fn Session.new(day: u32, skill: Skill) -> Session {
+  Session { game: setup.deal(day), day, skill }
+}
+
+pub fn Session.is_over(self) -> Bool { @has_left or @game.is_over() }
+
+pub fn Session.opening(self) -> List<Text> {
+  welcome = "You and {names.rival} are rival stewards. A chariot rolls once it has enough hands,"
+    + " from either side, and takes its ropes with it. Whoever has given more pilgrims a turn when"
+    + " all three arrive wins."
+  paragraphs([
+    wrapped("A TURN AT THE ROPE: day {@day}, against a {@skill.name} rival"),
+    drawing.picture(@game),
+    wrapped(welcome),
+    verbatim(how_to_move),
+    @prompt(),
+  ])
+}
+
+// It uses no port, so nothing after setup can depend on luck or on the clock.
+pub fn Session.respond(edit self, line: Str) -> List<Text> uses nothing {
+  command = commands.parse(line) catch mistake { return wrapped(mistake.message) }
+  match command {
+    :order(order) => @obey(order)
+    :moves => choices(@game)
+    :hint => wrapped(hint(@game))
+    :road => paragraphs([drawing.picture(@game), @prompt()])
+    :help => paragraphs([verbatim(rules), verbatim(how_to_move)])
+    :quit => @leave()
+  }
+}
+
+pub fn Session.leave(edit self) -> List<Text> {
+  @has_left = true
+  wrapped(
+    "{names.rival} bows, and will see the chariots home. To play this road again, use --day {@day}."
+  )
+}
+
+// The road is printed before the news, so that the news is still in view on a short screen.
+fn Session.obey(edit self, order: Order) -> List<Text> {
+  move = order.as_move(@game) catch mistake { return wrapped(mistake.message) }
+  var news = @play(move) catch refusal {
+    return wrapped(story.tell_refusal(@game.groups[move.group], refusal))
+  }
+
+  var replies = 0
+  while @game.turn is :rival and search.best_move(@game, @skill.depth) is some(reply) {
+    if replies == 1 {
+      news += paragraphs([wrapped("You have nobody left waiting, so he carries on.")])
+    }
+
+    news += paragraphs([@play(reply) catch _ { panic("the search only chooses legal moves") }])
+    replies += 1
+  }
+
+  closing = if @game.is_over() { wrapped(story.tell_ending(@game)) } else { @prompt() }
+  paragraphs([drawing.picture(@game), news, closing])
+}
+
+fn Session.play(edit self, move: Move) -> List<Text> {
+  before = @game
+  @game.play(move)
+  wrapped(story.tell_move(before, move, @game))
+}
+
+fn Session.prompt(self) -> List<Text> {
+  var sizes = List<Text>()
+  for move in @game.legal_moves() {
+    if move.action is :pull(_) {
+      sizes.push_unique("{100 * @game.groups[move.group].hundreds}")
+    }
+  }
+
+  if sizes.is_empty() { return wrapped("Your move. Nobody of yours is at a rope.") }
+  wrapped("Your move. Ready to pull: {sizes.join(", ")}.")
+}
+
+// A line for each group that can move.
+fn choices(game: Game) -> List<Text> {
+  var lines = List<Text>()
+  for id, group in game.groups {
+    var options = List<Text>(), posts = List<Text>()
+    for move in game.moves_of(id) {
+      match move.action {
+        :pull(chariot) => options.push("pull {chariot.title}")
+        :walk(post) => posts.push("{post}")
+      }
+    }
+
+    if not posts.is_empty() { options.push("walk to {posts.join(" ")}") }
+    if options.is_empty() { continue }
+    place = "{"{100 * group.hundreds}".pad_start(5)} at post {group.post}:"
+    lines.push(place.pad_end(18) + options.join(", "))
+  }
+
+  lines
+}
+
+fn hint(game: Game) -> Text {
+  move = search.best_move(game, Skill.shrewd.depth) else panic("there's always a move")
+  "{names.rival} lowers his voice. \"In your place, I should {commands.spelling(game, move)}.\""
+}
+
+fn wrapped(text: Str) -> List<Text> {
+  wrapping.at_spaces(text, F64(drawing.page_width), word => F64(word.char_count()))
+}
+
+fn verbatim(text: Str) -> List<Text> { text.lines().map(line => "{line}") }
+
+// Puts a blank line before each.
+fn paragraphs(parts: [List<Text>]) -> List<Text> {
+  var lines = List<Text>()
+  for part in parts {
+    lines.push("")
+    lines.extend(part)
+  }
+
+  lines
+}

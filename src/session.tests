@@ -1,0 +1,45 @@
+import random
+import ./positions { everyone_at }
+
+fn Session.answer(edit self, line: Str) -> Text { @respond(line).join(" ") }
+
+test "a whole game ends with a verdict, in lines that fit the screen" (day: u32, seed: u32) {
+  var session = Session.new(day, :gentle), rng = random.new(seed)
+  var lines = session.opening() + session.respond("help")
+  while not session.is_over() {
+    expect session.game.turn is :you
+    move = rng.choice(session.game.legal_moves()) else panic("there's no move")
+    lines += session.respond("moves")
+    lines += session.respond(commands.spelling(session.game, move))
+  }
+
+  expect lines.join(" ").count("All three chariots have arrived.") == 1
+  expect lines.filter(line => line.char_count() >= 80 or line.contains("\n")) == []
+}
+
+test "a move that isn't allowed is explained, and costs nothing" {
+  (line, explanation) = each(
+    ("pull 800", "Your 800 can't reach the rope from post 9."),
+    ("walk 2000 7", "can only walk 1 post at a time"),
+    ("walk 200 10", "will only walk toward a rope"),
+    ("walk 200 9", "at post 9 already"),
+    ("walk 250 9", "Name a group by its size"),
+  )
+  var session = Session { game: everyone_at(9), day: 0, skill: :gentle }
+  expect session.answer(line).contains(explanation)
+  expect session.game == everyone_at(9) and not session.is_over()
+}
+
+test "looking and asking aren't moves" {
+  var session = Session.new(1, :gentle)
+  expect not session.respond(each("moves", "hint", "road", "help", "")).is_empty()
+  expect session == Session.new(1, :gentle)
+}
+
+test "any line gets an answer" (line: Text) {
+  var session = Session.new(1, :gentle)
+  expect not session.respond(line).is_empty()
+}
+
+expect choices(everyone_at(5))[0] == "  200 at post 5:  pull Taladhwaja, walk to 2 3 4 6"
+expect choices(everyone_at(12))[12] == " 2000 at post 12: walk to 11"

@@ -1,0 +1,34 @@
+#!/bin/sh
+# Plays whole games against the built program through pipes, a line at a time, by taking every hint.
+set -eu
+
+play() {
+  mkfifo typed
+  { "$PROGRAM" "$@" < typed; echo "exit $?"; } | {
+    exec 3> typed
+    while IFS= read -r line; do
+      printf '%s\n' "$line"
+      case $line in
+        'Your move.'*) echo hint | tee -a moves >&3 ;;
+        *'In your place, I should '*)
+          move=${line#*I should }
+          echo "${move%.*}" | tee -a moves >&3 ;;
+      esac
+    done
+  }
+  rm typed
+}
+
+for rival in gentle shrewd masterly; do
+  : > moves
+  play --day 4294967295 --rival $rival > played
+  grep -q '^All three chariots have arrived' played
+  grep -qx 'exit 0' played
+
+  # The same day and the same moves give the same game, word for word.
+  { "$PROGRAM" --day 4294967295 --rival $rival < moves; echo "exit $?"; } | cmp - played
+done
+
+# A line of ten megabytes is just another mistake.
+head -c 10000000 /dev/zero | tr '\0' 9 | "$PROGRAM" > played
+grep -q "^Try 'walk" played

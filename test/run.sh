@@ -1,5 +1,0 @@
-#!/bin/sh
-set -eu
-
-"$PROGRAM" --day 1 > out
-grep -q 'THE GRAND ROAD' out
