@@ -3,6 +3,7 @@ import unicode/wrapping
 import ./commands { Order }
 import ./drawing
 import ./game { Game, Move }
+import ./manners { Manners }
 import ./names
 import ./search { Skill }
 import ./setup
@@ -34,10 +35,10 @@ const rules = """
   next, and let your rival's crowds bring them to you.
   """
 
-pub type Session { game: Game, day: u32, skill: Skill, has_left: Bool = false }
+pub type Session { game: Game, day: u32, skill: Skill, manners: Manners, has_left: Bool = false }
 
 pub fn Session.new(day: u32, skill: Skill) -> Session {
-  Session { game: setup.deal(day), day, skill }
+  Session { game: setup.deal(day), day, skill, manners: Manners.new(day) }
 }
 
 pub fn Session.is_over(self) -> Bool { @has_left or @game.is_over() }
@@ -51,6 +52,7 @@ pub fn Session.opening(self) -> List<Text> {
     drawing.picture(@game),
     wrapped(welcome),
     verbatim(how_to_move),
+    spoken(manners.greeting),
     @prompt(),
   ])
 }
@@ -92,14 +94,20 @@ fn Session.obey(edit self, order: Order) -> List<Text> {
     replies += 1
   }
 
-  closing = if @game.is_over() { wrapped(story.tell_ending(@game)) } else { @prompt() }
+  closing = if @game.is_over() { ending(@game) } else { @prompt() }
   paragraphs([drawing.picture(@game), news, closing])
 }
 
 fn Session.play(edit self, move: Move) -> List<Text> {
   before = @game
   @game.play(move)
-  wrapped(story.tell_move(before, move, @game))
+  var lines = wrapped(story.tell_move(before, move, @game))
+  if @manners.remark(before, move, @game) is some(remark) { lines += spoken(remark) }
+  lines
+}
+
+fn ending(game: Game) -> List<Text> {
+  wrapped(story.tell_ending(game)) + spoken(manners.last_word(game.leader()))
 }
 
 fn Session.prompt(self) -> List<Text> {
@@ -140,8 +148,13 @@ fn hint(game: Game) -> Text {
   "{names.rival} lowers his voice. \"In your place, I should {commands.spelling(game, move)}.\""
 }
 
-fn wrapped(text: Str) -> List<Text> {
-  wrapping.at_spaces(text, F64(drawing.page_width), word => F64(word.char_count()))
+fn spoken(words: Str) -> List<Text> {
+  indent = "    "
+  wrapped("{names.rival}: \"{words}\"", drawing.page_width - indent.size).map(line => indent + line)
+}
+
+fn wrapped(text: Str, width: Int = drawing.page_width) -> List<Text> {
+  wrapping.at_spaces(text, F64(width), word => F64(word.char_count()))
 }
 
 fn verbatim(text: Str) -> List<Text> { text.lines().map(line => "{line}") }

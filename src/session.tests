@@ -25,7 +25,7 @@ test "a move that isn't allowed is explained, and costs nothing" {
     ("walk 200 9", "at post 9 already"),
     ("walk 250 9", "Name a group by its size"),
   )
-  var session = Session { game: everyone_at(9), day: 0, skill: :gentle }
+  var session = Session { ..Session.new(0, :gentle), game: everyone_at(9) }
   expect session.answer(line).contains(explanation)
   expect session.game == everyone_at(9) and not session.is_over()
 }
