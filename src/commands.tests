@@ -1,5 +1,5 @@
 import random
-import ./positions { played }
+import ./positions { both_at, played }
 
 expect parse(each("walk 1500 to 5", "  W 1,500\t5 ", "Walk 1500 to post 5")) == :order(:walk(15, 5))
 expect parse(each("pull 800", "p 800")) == :order(:pull(8, none))
@@ -12,14 +12,14 @@ expect parse("walk 800 {each("13", "-1", "+2", "x", "99999999999999999999")}") f
 expect parse("pull 800 x") fails :unknown_chariot
 
 test "where two ropes lie, the player has to choose" {
-  start = Game.new([5, 5, 5, 5, 5, 5, 5, 5, 5, 5, 5, 5, 1])
+  start = both_at([5, 5, 5, 5, 5, 5, 5, 5, 5, 5, 5, 5, 1])
   game = played(start, [(20, :pull(:nandighosha)), (2, :walk(6))])
   expect Order.pull(8, none).as_move(game) fails :which_rope
   expect Order.pull(8, :nandighosha).as_move(game) == Move { group: 6, action: :pull(:nandighosha) }
 }
 
-test "every legal move can be typed" (posts: [Post; 13], seed: u32) {
-  var game = Game.new(posts), rng = random.new(seed)
+test "every legal move can be typed" (yours: [Post; 13], his: [Post; 13], seed: u32) {
+  var game = Game.new(yours, his), rng = random.new(seed)
   while rng.choice(game.legal_moves()) is some(move) {
     if game.turn is :you {
       expect parse(spelling(game, move)) is :order(order) and order.as_move(game) == move

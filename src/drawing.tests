@@ -1,4 +1,4 @@
-import ./positions { everyone_at, played }
+import ./positions { both_at, everyone_at, played }
 
 fn pins_in(lines: [Text]) -> Int {
   marks = lines.join("").char_list().filter(mark => 0x2800 <= Int(mark) <= 0x28ff)
@@ -13,8 +13,13 @@ fn at_post(lines: [Text], post: Int) -> List<Text> {
   })
 }
 
-test "nothing is hidden, and it fits 80 columns" (posts: [Post; 13], moves: u8, seed: u32) {
-  var game = Game.new(posts), rng = random.new(seed)
+test "nothing is hidden, and it fits 80 columns" (
+  yours: [Post; 13],
+  his: [Post; 13],
+  moves: u8,
+  seed: u32,
+) {
+  var game = Game.new(yours, his), rng = random.new(seed)
   for _ in 0..moves % 80 { game.play(rng.choice(game.legal_moves()) else break) }
 
   lines = picture(game)
@@ -53,7 +58,7 @@ test "each side's pullers stand along the rope, beside what's still needed" {
 }
 
 test "the longest caption fits when its chariot is halfway along" {
-  start = Game.new([7, 7, 7, 7, 7, 7, 7, 7, 7, 7, 7, 7, 3])
+  start = both_at([7, 7, 7, 7, 7, 7, 7, 7, 7, 7, 7, 7, 3])
   game = played(start, [(20, :pull(:darpadalana)), (11, :pull(:darpadalana))])
   expect picture(game).all(line => line.char_count() < 80)
 }

@@ -35,8 +35,8 @@ pub type Game { pub readonly road: Road, pub readonly groups: Groups, pub readon
   }
   claim has_waiting(@groups, @turn) or not has_waiting(@groups, @turn.other())
 
-// Both stewards' groups of one size start at the same post, so neither has the better ground.
-pub fn Game.new(posts: [Post; groups_each]) -> Game {
+// Each steward's posts are for their groups from the smallest to the largest.
+pub fn Game.new(yours: [Post; groups_each], his: [Post; groups_each]) -> Game {
   claim not result.is_over()
   claim every group in result.groups { group.is_waiting() }
 
@@ -46,7 +46,7 @@ pub fn Game.new(posts: [Post; groups_each]) -> Game {
     groups[id] = Group {
       steward: if id < groups_each { :you } else { :rival },
       hundreds: group_sizes[id % groups_each],
-      post: posts[id % groups_each],
+      post: if id < groups_each { yours[id] } else { his[id - groups_each] },
       status: :waiting(none),
     }
   }

@@ -51,14 +51,15 @@ data Party { id: Int, side: Int, people: Int, post: Int, facing: Int = 0 }
 data Cart { post: Int, needs: Int, pullers: List<Party> = [] }
 data Model { waiting: List<Party>, carts: List<Cart>, happy: [Int; 2], side: Int }
 
-fn Model.new(posts: [Post]) -> Model {
+fn Model.new(yours: [Post], his: [Post]) -> Model {
+  posts = yours + his
   sizes = [200, 300, 400, 500, 600, 700, 800, 900, 1000, 1100, 1200, 1500, 2000]
   Model {
     waiting: List.filled_by(26, id => Party {
       id,
       side: id / 13,
       people: sizes[id % 13],
-      post: posts[id % 13],
+      post: posts[id],
     }),
     carts: [
       Cart { post: 4, needs: 1400 },
@@ -112,8 +113,12 @@ fn Model.play(edit self, move: Move) {
   if @waiting.any(other => other.side != @side) { @side = 1 - @side }
 }
 
-test "any game agrees with the paper model, and ends at the temple" (posts: [Post; 13], seed: u32) {
-  var game = Game.new(posts), model = Model.new(posts), rng = random.new(seed)
+test "any game agrees with the paper model, and ends at the temple" (
+  yours: [Post; 13],
+  his: [Post; 13],
+  seed: u32,
+) {
+  var game = Game.new(yours, his), model = Model.new(yours, his), rng = random.new(seed)
   while not game.is_over() {
     moves = game.legal_moves()
     expected = model.moves()

@@ -1,5 +1,5 @@
 import ./game { Action }
-import ./positions { everyone_at, move_of, played }
+import ./positions { both_at, everyone_at, move_of, played }
 
 fn Manners.on(edit self, game: Game, hundreds: Int, action: Action) -> Text? {
   move = move_of(game, hundreds, action)
@@ -8,7 +8,7 @@ fn Manners.on(edit self, game: Game, hundreds: Int, action: Action) -> Text? {
 
 // Your 1,100 hold Taladhwaja's ropes, and it's his move.
 fn nearly_off(biggest_crowd_at: u8) -> Game {
-  start = Game.new([0, 0, 0, 0, 0, 0, 0, 0, 0, 5, 0, 0, biggest_crowd_at])
+  start = both_at([0, 0, 0, 0, 0, 0, 0, 0, 0, 5, 0, 0, biggest_crowd_at])
   played(start, [(11, :pull(:taladhwaja))])
 }
 

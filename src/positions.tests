@@ -3,7 +3,9 @@ import ./game { Action, Game, Move }
 import ./pilgrims { groups_each }
 import ./road { Post }
 
-pub fn everyone_at(post: Post) -> Game { Game.new([post; groups_each]) }
+pub fn both_at(posts: [Post; groups_each]) -> Game { Game.new(posts, posts) }
+
+pub fn everyone_at(post: Post) -> Game { both_at([post; groups_each]) }
 
 // A move for the steward whose turn it is, by their group of this size.
 pub fn move_of(game: Game, hundreds: Int, action: Action) -> Move {

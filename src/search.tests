@@ -1,5 +1,5 @@
 import random
-import ./positions { everyone_at, move_of, played }
+import ./positions { both_at, everyone_at, move_of, played }
 import ./setup { deal }
 
 // A search that skips nothing.
@@ -36,7 +36,7 @@ test "even when he's gentle, he beats a steward who moves at random" {
 }
 
 test "he sets a chariot off early when your biggest crowd reaches its ropes" {
-  start = Game.new([5, 5, 0, 0, 5, 0, 0, 0, 0, 12, 12, 12, 7])
+  start = both_at([5, 5, 0, 0, 5, 0, 0, 0, 0, 12, 12, 12, 7])
   game = played(start, [(6, :pull(:taladhwaja)), (6, :pull(:taladhwaja)), (20, :walk(6))])
   expect best_move(game, each(Skill.gentle, Skill.shrewd).depth)?.action == :pull(:taladhwaja)
 }

@@ -19,5 +19,17 @@ pub fn deal(day: u32) -> Game {
     posts[index] = spaces.remove(space else panic("the road should have room for every group"))
   }
 
-  Game.new(posts)
+  Game.new(posts, reshuffled(posts, edit rng))
+}
+
+// The rival gets the same ground, with groups of one pace changing places. On an exact copy of the
+// player's road, his best reply is too often to copy the player's move.
+fn reshuffled(posts: [Post; groups_each], edit rng: random.Rng) -> [Post; groups_each] {
+  var his = posts, first = 0
+  for alike in group_sizes.chunks_by(hundreds => pace(hundreds)) {
+    rng.shuffle(edit his[first..first + alike.size])
+    first += alike.size
+  }
+
+  his
 }

@@ -1,5 +1,5 @@
 import ./game { Action }
-import ./positions { everyone_at, move_of, played }
+import ./positions { both_at, everyone_at, move_of, played }
 
 fn told(game: Game, hundreds: Int, action: Action) -> Text {
   move = move_of(game, hundreds, action)
@@ -13,7 +13,7 @@ expect told(everyone_at(5), 12, :pull(:taladhwaja))
   == "Your 1,200 from Sambalpur take up a rope of Taladhwaja. It needs 200 more."
 
 test "a haul says who pulled, and who was left behind" {
-  start = Game.new([5, 0, 0, 0, 0, 0, 0, 0, 0, 0, 5, 0, 6])
+  start = both_at([5, 0, 0, 0, 0, 0, 0, 0, 0, 0, 5, 0, 6])
   game = played(start, [(12, :pull(:taladhwaja))])
   expect told(game, 2, :pull(:taladhwaja))
     == "Madhab Babu's 200 from Raghurajpur take up a rope of Taladhwaja. Gongs ring, 14 wheels"
@@ -22,7 +22,7 @@ test "a haul says who pulled, and who was left behind" {
 }
 
 test "nobody is stranded while another chariot's ropes are at hand" {
-  start = Game.new([5, 5, 5, 5, 5, 5, 5, 5, 5, 5, 5, 5, 1])
+  start = both_at([5, 5, 5, 5, 5, 5, 5, 5, 5, 5, 5, 5, 1])
   game = played(start, [(20, :pull(:nandighosha))])
   expect told(game, 15, :pull(:taladhwaja)).ends_with("post 8! 1,500 of his retire happy.")
 }
