@@ -43,3 +43,36 @@ test "any line gets an answer" (line: Text) {
 
 expect choices(everyone_at(5))[0] == "  200 at post 5:  pull Taladhwaja, walk to 2 3 4 6"
 expect choices(everyone_at(12))[12] == " 2000 at post 12: walk to 11"
+
+// You take the smallest pull that's going, and he dawdles, until your last group is at a rope.
+fn down_to_your_last_group(day: u32) -> (Game, Move)? {
+  var game = setup.deal(day)
+  while search.best_move(game, 1) is some(best) {
+    moves = game.legal_moves()
+    pull = moves.first_where(move => move.action is :pull(_))
+    walk = moves.first_where(move => move.action is :walk(_))
+    waiting = game.groups.count(group => group.steward is :you and group.is_waiting())
+    if game.turn is :you
+        and waiting == 1
+        and pull is some(last)
+        and not game.after(last).is_over() {
+      return (game, last)
+    }
+
+    game = game.after((if game.turn is :you { pull } else { walk }) else best)
+  }
+
+  none
+}
+
+test "once all your pilgrims have had a rope, he brings the chariots home" {
+  for day in 0..200 {
+    (game, last) = down_to_your_last_group(u32(day)) else continue
+    var session = Session { ..Session.new(0, :gentle), game }
+    told = session.answer(commands.spelling(game, last))
+    expect session.is_over() and told.contains("You gave 11,200 pilgrims a turn")
+    if told.contains("You have nobody left waiting, so he carries on.") { return }
+  }
+
+  panic("one of those days should have left him several moves to make")
+}
