@@ -17,3 +17,16 @@
 4. When a chariot rolls, its ropes are out of reach of everyone who was about to join.
 5. Whoever has given more pilgrims a turn wins.
 6. My rival plays by my rules, and after setup nothing is hidden or left to luck.
+7. Nobody is hurt, and the deities are never pieces or jokes. The game names only the chariots, and
+   nobody owns one.
+
+## Other rules that a player would notice
+- At setup a steward has at most two groups at a post, and no crowd of over 1,000 starts at a rope.
+- Both stewards start on the same posts, with groups of the same pace shuffled among them.
+- Each chariot has its own lane, so one can pass another. Any number of groups can share a post.
+- A group counts when its chariot rolls, and not when it takes the rope.
+- A refused or misspelled command costs no move. Case and commas don't matter. An empty line prints
+  the road again.
+- A hint is the move that a shrewd rival would make in the player's place, whichever rival is playing.
+- Quitting, or the end of the input, ends the game with no winner and exit code 0. Nothing is saved.
+  A wrong option, or input that can't be read, gives exit code 2.
