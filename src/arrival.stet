@@ -2,6 +2,11 @@
 // ever.
 part of game
 
+pub proof fn it_ends_only_at_the_temple(game: Game) {
+  claim game.is_over()
+    == (game.road.posts[0] == 12 and game.road.posts[1] == 12 and game.road.posts[2] == 12)
+}
+
 pub proof fn there_is_always_a_move(game: Game) {
   require not game.is_over()
 

@@ -139,7 +139,7 @@ pub fn Game.play(edit self, move: Move) {
   claim never panics
   claim terminates
   claim fails == ((old self).refusal(move) is not none)
-  claim if fails { self == old self }
+  claim if fails { self == old self } else { self == (old self).after(move) }
 
   if @refusal(move) is some(reason) { fail reason }
   self = @after(move)

@@ -18,6 +18,12 @@ pub proof fn rolls_exactly_when_enough_pull(game: Game, move: Move, chariot: Cha
   }
 }
 
+pub proof fn hands_from_either_side_count(game: Game, chariot: Chariot) {
+  claim game.hands(chariot) == game.groups
+    .filter(group => group.status == :holding(chariot))
+    .sum(group => Int(group.hundreds))
+}
+
 pub proof fn ropes_roll_out_of_reach(game: Game, move: Move, chariot: Chariot, post: Post) {
   require game.refusal(move) is none, fills(game, move, chariot), game.road.reaches(chariot, post)
 
