@@ -30,6 +30,22 @@ pub proof fn ropes_roll_out_of_reach(game: Game, move: Move, chariot: Chariot, p
   claim not game.after(move).road.reaches(chariot, post)
 }
 
+// Whoever stood at a chariot's ropes when it rolled can't take one next, whichever side they're on.
+pub proof fn nobody_joins_a_haul_that_has_gone(
+  game: Game,
+  move: Move,
+  chariot: Chariot,
+  id: GroupId,
+) {
+  require game.refusal(move) is none, fills(game, move, chariot)
+  require rope_lies_at(game, chariot, game.groups[id].post)
+
+  claim game.after(move).refusal(Move { group: id, action: :pull(chariot) }) is not none
+
+  // The chariot has passed them, so it's not just that they have to wait for their steward's turn.
+  claim game.after(move).groups[id].post <= game.after(move).road.post(chariot)
+}
+
 // A group retires exactly when a chariot that it's pulling rolls, and stays retired.
 pub proof fn only_those_who_pulled_retire(game: Game, move: Move, id: GroupId) {
   require game.refusal(move) is none
