@@ -19,6 +19,12 @@ pub proof fn there_is_always_a_move(game: Game) {
   }
 }
 
+pub proof fn nobody_moves_once_it_has_ended(game: Game, move: Move) {
+  require game.is_over()
+
+  claim game.refusal(move) is not none
+}
+
 pub proof fn moves_run_out(game: Game, move: Move) {
   require game.refusal(move) is none
 
