@@ -39,6 +39,10 @@ pub type Game { pub readonly road: Road, pub readonly groups: Groups, pub readon
 pub fn Game.new(yours: [Post; groups_each], his: [Post; groups_each]) -> Game {
   claim not result.is_over()
   claim every group in result.groups { group.is_waiting() }
+  claim is_fresh_start(result)
+  claim every index in 0..13 {
+    result.groups[index].post == yours[index] and result.groups[13 + index].post == his[index]
+  }
 
   var groups: Groups =
     [Group { steward: :you, hundreds: 1, post: 0, status: :waiting(none) }; group_count]

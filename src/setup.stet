@@ -1,6 +1,6 @@
 // The only luck in the game: where the groups stand when the day begins.
 import random
-import ./game { Game }
+import ./game { Game, is_fresh_start }
 import ./pilgrims { group_sizes, groups_each, pace }
 import ./road { Post, Road, last_post }
 
@@ -8,7 +8,9 @@ const most_groups_at_a_post = 2
 
 // The same day always has the same road. The slowest crowds never start at a rope, since whoever
 // moved first would get them a turn for nothing.
-pub fn deal(day: u32) -> Game {
+pub fn deal(day: u32) -> Game uses nothing {
+  claim is_fresh_start(result)
+
   var rng = random.new(day), spaces = List<Post>(), posts: [Post; groups_each] = [0; groups_each]
   for post in 0..=last_post { spaces.grow_by(most_groups_at_a_post, post) }
   rng.shuffle(edit spaces)

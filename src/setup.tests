@@ -17,3 +17,10 @@ test "every day gives both stewards the same groups and ground, and can be playe
 }
 
 expect deal(1) != deal(2)
+
+// Players note down a day's number to play it again, so a later version has to deal it alike.
+test "day 12 keeps its road, and his groups are shuffled on it" {
+  posts = deal(12).groups.map(group => group.post)
+  expect posts[..13] == [0, 3, 1, 8, 6, 0, 6, 4, 2, 9, 12, 12, 11]
+  expect posts[13..] == [0, 3, 8, 1, 2, 0, 6, 6, 4, 11, 9, 12, 12]
+}
