@@ -13,15 +13,19 @@ fn at_post(lines: [Text], post: Int) -> List<Text> {
   })
 }
 
+fn after_random_moves(start: Game, moves: u8, seed: u32) -> Game {
+  var game = start, rng = random.new(seed)
+  for _ in 0..moves % 80 { game.play(rng.choice(game.legal_moves()) else break) }
+  game
+}
+
 test "nothing is hidden, and it fits 80 columns" (
   yours: [Post; 13],
   his: [Post; 13],
   moves: u8,
   seed: u32,
 ) {
-  var game = Game.new(yours, his), rng = random.new(seed)
-  for _ in 0..moves % 80 { game.play(rng.choice(game.legal_moves()) else break) }
-
+  game = after_random_moves(Game.new(yours, his), moves, seed)
   lines = picture(game)
   expect lines.all(line => line.char_count() < 80)
 
@@ -44,6 +48,64 @@ test "nothing is hidden, and it fits 80 columns" (
 
     expect at_post(side, group.post).has(expected)
   }
+}
+
+test "each steward's score is beside their own name" {
+  game = played(everyone_at(5), [(9, :pull(:taladhwaja)), (20, :pull(:taladhwaja))])
+  expect picture(game)[0].ends_with("Turns given: you 900, Madhab Babu 2,000")
+}
+
+test "the scores, crowds and chariots that it shows are the game's own" (
+  yours: [Post; 13],
+  his: [Post; 13],
+  moves: u8,
+  seed: u32,
+) {
+  game = after_random_moves(Game.new(yours, his), moves, seed)
+  lines = picture(game)
+  scores = "you {100 * game.score(:you)} Madhab Babu {100 * game.score(:rival)}"
+  expect lines[0].replace(",", "").ends_with("Turns given: {scores}")
+
+  far_kerb = lines.find(kerb()) else panic("there's no kerb")
+  near_kerb = lines.find_last_where(line => line == kerb()) else panic("there's no kerb")
+  expect_crowds(lines[1..far_kerb], game, :rival)
+  expect_crowds(lines[near_kerb + 1..lines.size - 3], game, :you)
+  for lane, chariot in Chariot.all {
+    expect_lane(lines[far_kerb + 1 + 4 * lane..][..5], game, chariot)
+  }
+}
+
+// One side of the road has that steward's waiting groups, each at its post, and nobody else.
+fn expect_crowds(side: [Text], game: Game, steward: Steward) {
+  waiting = game.groups.filter(group => group.steward == steward and group.is_waiting())
+  expect side.sum(line => line.words().list().count(word => word.contains("00"))) == waiting.size
+  for post in 0..=12 {
+    here = waiting.filter(group => group.post == post)
+    expect pins_in(at_post(side, post)) == here.sum(group => Int(group.hundreds))
+  }
+}
+
+fn expect_lane(lane: [Text], game: Game, chariot: Chariot) {
+  [_, name_row, his_row, deck_row, your_row] = lane else panic("a lane has five rows")
+  post = game.road.post(chariot)
+  expect name_row.contains(chariot.name.upper_ascii())
+  expect at_post([deck_row], post)[0].starts_with("├┴┴┴┤")
+  if post == 12 {
+    expect his_row.contains("has arrived") and not deck_row.contains("~")
+    return
+  }
+
+  pulling = game.groups.filter(group => group.holds(chariot))
+  for (row, steward) in [(his_row, Steward.rival), (your_row, Steward.you)] {
+    own = pulling.filter(group => group.steward == steward)
+    expect pins_in([row]) == own.sum(group => Int(group.hundreds))
+  }
+
+  has = 100 * pulling.sum(group => Int(group.hundreds))
+  needs = 100 * chariot.wheels - has
+  expect his_row.replace(",", "")
+    .contains(if has == 0 { "needs {needs}" } else { "has {has} needs {needs} more" })
+  expect deck_row.contains("to roll to post {min(post + 4, 12)}")
 }
 
 test "each side's pullers stand along the rope, beside what's still needed" {
