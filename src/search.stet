@@ -1,5 +1,5 @@
 // How the rival chooses a move, and how he chooses a hint: an alpha-beta search.
-import ./game { Game, Move }
+import ./game { Game, Move, there_is_always_a_move }
 import ./pilgrims { Group, Steward, pace }
 import ./road { Chariot, Post, Road, last_post, rope_length }
 
@@ -21,6 +21,9 @@ const beyond_any_lead = 1_000_000
 pub fn best_move(game: Game, depth: Int) -> Move? uses nothing {
   claim if result is some(move) { game.refusal(move) is none }
   claim (result is none) == game.legal_moves().is_empty()
+  claim if result is none { game.is_over() } by {
+    if not game.is_over() { there_is_always_a_move(game) }
+  }
 
   var best: Move? = none, best_value = -beyond_any_lead
   for move in likeliest_first(game) {

@@ -2,7 +2,7 @@
 import unicode/wrapping
 import ./commands { Order }
 import ./drawing
-import ./game { Game, Move }
+import ./game { Game, Move, is_fresh_start }
 import ./manners { Manners }
 import ./names
 import ./search { Skill }
@@ -38,6 +38,8 @@ const rules = """
 pub type Session { game: Game, day: u32, skill: Skill, manners: Manners, has_left: Bool = false }
 
 pub fn Session.new(day: u32, skill: Skill) -> Session {
+  claim is_fresh_start(result.game) and result.skill == skill
+
   Session { game: setup.deal(day), day, skill, manners: Manners.new(day) }
 }
 
@@ -59,6 +61,13 @@ pub fn Session.opening(self) -> List<Text> {
 
 // It uses no port, so nothing after setup can depend on luck or on the clock.
 pub fn Session.respond(edit self, line: Str) -> List<Text> uses nothing {
+  // The rival always finishes moving, so the player is never asked to move out of turn.
+  claim if (old @game).turn is :you { @game.turn is :you or @game.is_over() }
+  claim @skill == old @skill
+
+  // Mistakes, refusals and questions cost no move.
+  claim Game.play returned _ or @game == old @game
+
   command = commands.parse(line) catch mistake { return wrapped(mistake.message) }
   match command {
     :order(order) => @obey(order)
@@ -79,6 +88,16 @@ pub fn Session.leave(edit self) -> List<Text> {
 
 // The road is printed before the news, so that the news is still in view on a short screen.
 fn Session.obey(edit self, order: Order) -> List<Text> {
+  claim if (old @game).turn is :you { @game.turn is :you or @game.is_over() }
+
+  // The player's move is the one that they ordered, and the rival's is what his search has just
+  // found, looking as far ahead as his skill allows.
+  claim before Game.play(position, move) {
+    (position == old @game and Order.as_move(order, position) returned move)
+      or (position.turn is :rival
+        and last search.best_move(position, (old @skill).depth) returned some(move))
+  }
+
   move = order.as_move(@game) catch mistake { return wrapped(mistake.message) }
   var news = @play(move) catch refusal {
     return wrapped(story.tell_refusal(@game.groups[move.group], refusal))
@@ -144,6 +163,8 @@ fn choices(game: Game) -> List<Text> {
 }
 
 fn hint(game: Game) -> Text {
+  claim before commands.spelling(_, move) { search.best_move(game, 4) returned some(move) }
+
   move = search.best_move(game, Skill.shrewd.depth) else panic("there's always a move")
   "{names.rival} lowers his voice. \"In your place, I should {commands.spelling(game, move)}.\""
 }

@@ -76,3 +76,60 @@ test "once all your pilgrims have had a rope, he brings the chariots home" {
 
   panic("one of those days should have left him several moves to make")
 }
+
+// The player's turns in a few random games, wherever both sides have so few moves that even the
+// deepest search is quick.
+fn endgames() -> List<(Game, Move)> {
+  var found = List<(Game, Move)>()
+  for day in 0..40 {
+    var game = setup.deal(u32(day)), rng = random.new(day)
+    while rng.choice(game.legal_moves()) is some(move) {
+      next = game.after(move)
+      if game.turn is :you and game.legal_moves().size + next.legal_moves().size <= 14 {
+        found.push((game, move))
+      }
+
+      game = next
+    }
+  }
+
+  found
+}
+
+fn after_replies(start: Game, depth: Int) -> Game {
+  var game = start
+  while game.turn is :rival and search.best_move(game, depth) is some(reply) { game.play(reply) }
+  game
+}
+
+// Searches of different depths often agree. So this test and the next go on until each of the other
+// depths has given an answer that would have failed.
+test "each rival looks as far ahead as README.md says" {
+  (skill, depth) = each((Skill.gentle, 2), (Skill.shrewd, 4), (Skill.masterly, 6))
+  var lookalikes = [1, 2, 3, 4, 5, 6].filter(other => other != depth)
+  for (game, move) in endgames() {
+    var session = Session { ..Session.new(0, skill), game }
+    _ = session.respond(commands.spelling(game, move))
+    expect session.game == after_replies(game.after(move), depth)
+
+    lookalikes.retain(other => after_replies(game.after(move), other) == session.game)
+    if lookalikes.is_empty() { break }
+  }
+
+  expect lookalikes == []
+}
+
+test "a hint is the shrewd rival's move, whichever rival is playing" {
+  skill = each(Skill.all)
+  var lookalikes: List<Int> = [1, 2, 3, 5, 6]
+  for (game, _) in endgames() {
+    var session = Session { ..Session.new(0, skill), game }
+    best = search.best_move(game, 4) else panic("there's no move")
+    expect session.answer("hint").ends_with("I should {commands.spelling(game, best)}.\"")
+
+    lookalikes.retain(other => search.best_move(game, other) == best)
+    if lookalikes.is_empty() { break }
+  }
+
+  expect lookalikes == []
+}
