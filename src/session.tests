@@ -1,5 +1,5 @@
 import random
-import ./positions { everyone_at }
+import ./positions { both_at, everyone_at, played }
 
 fn Session.answer(edit self, line: Str) -> Text { @respond(line).join(" ") }
 
@@ -14,7 +14,21 @@ test "a whole game ends with a verdict, in lines that fit the screen" (day: u32,
   }
 
   expect lines.join(" ").count("All three chariots have arrived.") == 1
+  closing = ending(session.game)
+  expect lines.last_items(closing.size) == closing
   expect lines.filter(line => line.char_count() >= 80 or line.contains("\n")) == []
+}
+
+test "the verdict and his last word are both for whoever gave more pilgrims a turn" {
+  (his, verdict, last_word) = each(
+    (7, "700. You win!", "I apologize for having been so much in your way."),
+    (8, "800. You share the day.", "Level! Then neither of us need apologize."),
+    (9, "900. Madhab Babu wins.", "I am mortified."),
+  )
+  game = played(everyone_at(5), [(8, :pull(:taladhwaja)), (his, :pull(:taladhwaja))])
+  told = ending(game).join(" ")
+  expect told.contains("You gave 800 pilgrims a turn, and Madhab Babu gave {verdict}")
+  expect told.contains("Madhab Babu: \"{last_word}")
 }
 
 test "a move that isn't allowed is explained, and costs nothing" {
