@@ -30,6 +30,20 @@ test "he's gracious when it's done to him" {
   var manners = Manners.new(0)
   expect manners.on(everyone_at(5), 20, :pull(:taladhwaja))?.contains("My 11,200 were just saying")
     == true
+
+  his_haul = played(both_at([0, 0, 0, 0, 0, 0, 0, 0, 0, 5, 0, 0, 0]), [
+    (2, :walk(1)),
+    (11, :pull(:taladhwaja)),
+  ])
+  expect manners.on(his_haul, 11, :pull(:taladhwaja))?.starts_with("My 1,100 were honored") == true
+}
+
+test "he says nothing when nobody is put out, or when you only join him" {
+  var manners = Manners.new(0)
+  expect manners.on(played(everyone_at(5), [(2, :walk(6))]), 3, :pull(:taladhwaja)) is none
+
+  begun = played(everyone_at(5), [(2, :walk(6)), (3, :pull(:taladhwaja))])
+  expect manners.on(begun, 4, :pull(:taladhwaja)) is none
 }
 
 test "he uses every apology before he repeats one" (day: u32) {

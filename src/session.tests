@@ -44,6 +44,68 @@ test "a move that isn't allowed is explained, and costs nothing" {
   expect session.game == everyone_at(9) and not session.is_over()
 }
 
+test "so is a move that what has happened since rules out" {
+  (line, explanation) = each(
+    ("walk 2000 2", "Your 2,000 have had their turn"),
+    ("pull 300 t", "Your 300 have a rope"),
+    ("walk 200 5", "Your 200 have set off the other way"),
+    ("pull 800", "Two chariots' ropes lie there."),
+    ("pull 800 d", "Your 800 can't reach the rope from post 5."),
+  )
+  start = both_at([5, 5, 5, 5, 5, 5, 5, 5, 5, 5, 5, 5, 1])
+  game = played(start, [
+    (20, :pull(:nandighosha)),
+    (2, :walk(6)),
+    (3, :pull(:taladhwaja)),
+    (3, :walk(6)),
+    (2, :walk(6)),
+    (4, :walk(6)),
+  ])
+  var session = Session { ..Session.new(0, :gentle), game }
+  expect session.answer(line).starts_with(explanation)
+  expect session.game == game
+}
+
+test "a move is answered by the new road, both stewards' news, his apology and the next prompt" {
+  start = both_at([5, 5, 0, 0, 5, 0, 0, 0, 0, 12, 12, 12, 7])
+  game = played(start, [(6, :pull(:taladhwaja)), (6, :pull(:taladhwaja))])
+  var session = Session { ..Session.new(0, :gentle), game }
+  lines = session.respond("walk 2000 to 6")
+  road = drawing.picture(session.game)
+  expect lines[1..][..road.size] == road
+  expect lines[1 + road.size..] == [
+    "",
+    "Your 2,000 from Cuttack walk from post 7 to post 6, beside the ropes of",
+    "Taladhwaja.",
+    "",
+    "Madhab Babu's 300 from Gopalpur take up a rope of Taladhwaja. Gongs ring, 14",
+    "wheels turn, and it rolls to post 8! 600 of yours and 900 of his retire happy.",
+    "The ropes slide away from 2,500 of yours and 200 of his, who are left holding",
+    "their coconuts.",
+    `    Madhab Babu: "Your 2,500, and so very near! I shall think of them whenever`,
+    `    I see a coconut, and I live in Puri."`,
+    "",
+    "Your move. Nobody of yours is at a rope.",
+  ]
+}
+
+test "the prompt names each group that can pull, once" {
+  start = both_at([5, 0, 0, 0, 0, 0, 0, 0, 0, 3, 0, 0, 1])
+  game = played(start, [(20, :pull(:nandighosha)), (3, :walk(1))])
+  session = Session.new(0, :gentle)
+  expect Session { ..session, game }.prompt() == ["Your move. Ready to pull: 200, 1100."]
+  expect Session { ..session, game: everyone_at(9) }.prompt()
+    == ["Your move. Nobody of yours is at a rope."]
+}
+
+test "each question gets its own answer, by any of its names" {
+  var session = Session.new(1, :gentle)
+  expect session.respond(each("moves", "m")) == choices(session.game)
+  expect session.answer(each("road", "r", "")).contains(drawing.picture(session.game).join(" "))
+  expect session.answer(each("help", "?")).contains("On your move, walk one group")
+  expect session.answer(each("quit", "q")).ends_with("use --day 1.") and session.is_over()
+}
+
 test "looking and asking aren't moves" {
   var session = Session.new(1, :gentle)
   expect not session.respond(each("moves", "hint", "road", "help", "")).is_empty()

@@ -27,6 +27,15 @@ test "nobody is stranded while another chariot's ropes are at hand" {
   expect told(game, 15, :pull(:taladhwaja)).ends_with("post 8! 1,500 of his retire happy.")
 }
 
+test "a later haul counts only its own pullers, and says when it's the chariot's last" {
+  start = both_at([0, 0, 0, 0, 0, 0, 0, 0, 0, 0, 0, 9, 5])
+  game = played(start, [(20, :pull(:taladhwaja))])
+  expect told(game, 15, :pull(:taladhwaja)).ends_with(
+    "it arrives at the Gundicha Temple! 1,500 of his retire happy. The ropes slide away from 1,500"
+      + " of yours, who are left holding their coconuts."
+  )
+}
+
 test "the ending names whoever gave more pilgrims a turn" {
   (his, verdict) =
     each((7, "700. You win!"), (8, "800. You share the day."), (9, "900. Madhab Babu wins."))
