@@ -28,6 +28,29 @@ test "the rival answers a move, even after a line that isn't text" with scenario
   })
 }
 
+test "the rival is the one that was asked for, or else the shrewd one" with scenarios {
+  (option, rival) = each(
+    ("", "shrewd"),
+    ("--rival gentle", "gentle"),
+    ("--rival shrewd", "shrewd"),
+    ("--rival masterly", "masterly"),
+  )
+  with_program(() => {
+    expect run_command("--day 7 {option}").stdout.contains("day 7, against a {rival} rival")
+  })
+}
+
+const readme: [u8] = embed "../README.md"
+
+test "the picture in README.md is what the program prints" with scenarios {
+  with_program(() => {
+    page = readme.utf8_lossy()
+    sample = page.split_text("```").list()[1].trim_prefix("text")
+    expect sample.contains("THE GRAND ROAD, PURI")
+    expect run_command("--day 12", input: "pull 800\n").stdout.contains(sample)
+  })
+}
+
 test "a wrong option is refused" with scenarios {
   with_program(() => {
     for arguments in ["--day -1", "--day 4294967296", "--day soon", "--rival rude", "extra"] {

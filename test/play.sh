@@ -27,7 +27,17 @@ for rival in gentle shrewd masterly; do
 
   # The same day and the same moves give the same game, word for word.
   { "$PROGRAM" --day 4294967295 --rival $rival < moves; echo "exit $?"; } | cmp - played
+  grep -v '^A TURN AT THE ROPE' played | cksum >> games
 done
+
+# The option changes how he plays, and not just the title.
+test "$(sort -u games | wc -l)" -eq 3
+
+# Input that can't be read, here a folder, isn't taken for the end of the input.
+status=0
+"$PROGRAM" < . > played 2> complaint || status=$?
+test $status -eq 2
+grep -q '^rope: ' complaint
 
 # A line of ten megabytes is just another mistake.
 head -c 10000000 /dev/zero | tr '\0' 9 | "$PROGRAM" > played
