@@ -1,4 +1,6 @@
 // How the rival chooses a move, and how he chooses a hint: an alpha-beta search.
+part foresight
+
 import ./game { Game, Move, there_is_always_a_move }
 import ./pilgrims { Group, Steward, pace }
 import ./road { Chariot, Post, Road, last_post, rope_length }
@@ -25,9 +27,34 @@ pub fn best_move(game: Game, depth: Int) -> Move? uses nothing {
     if not game.is_over() { there_is_always_a_move(game) }
   }
 
+  claim terminates
+
+  // Whatever lead another move would secure, this one secures too.
+  claim if result is some(chosen) {
+    every lead: Int, move: Move {
+      if secures(game, move, game.turn, depth, lead) {
+        secures(game, chosen, game.turn, depth, lead)
+      }
+    }
+  }
+
   var best: Move? = none, best_value = -beyond_any_lead
-  for move in likeliest_first(game) {
+  moves = likeliest_first(game)
+  for at, move in moves {
+    invariant (best is none) == (at == 0)
+    invariant -beyond_any_lead <= best_value < beyond_any_lead
+    invariant if best is some(chosen) {
+      secures(game, chosen, game.turn, depth, best_value)
+    } else {
+      best_value == -beyond_any_lead
+    }
+
+    invariant every tried in moves[..at] {
+      not secures(game, tried, game.turn, depth, best_value + 1)
+    }
+
     value = foresee(game.after(move), game.turn, depth - 1, best_value, beyond_any_lead)
+    proof no_lead_is_that_large(game.after(move), game.turn, depth - 1)
     if best is none or value > best_value {
       best = move
       best_value = value
@@ -40,11 +67,27 @@ pub fn best_move(game: Game, depth: Int) -> Move? uses nothing {
 // The steward's outlook after `depth` more moves of best play. It's only exact between `floor` and
 // `ceiling`, since one side or the other can already avoid anything outside those.
 fn foresee(game: Game, steward: Steward, depth: Int, floor: Int, ceiling: Int) -> Int {
+  claim every lead in floor + 1..=ceiling {
+    (result >= lead) == is_secure(game, steward, depth, lead)
+  }
+
+  decreases max(depth, 0)
+
   if depth <= 0 or game.is_over() { return outlook(game, steward) }
 
   var low = floor, high = ceiling
   moves = if depth > 1 { likeliest_first(game) } else { game.legal_moves().reversed() }
-  for move in moves {
+  for at, move in moves {
+    invariant if game.turn == steward {
+      low >= floor and high == ceiling and every lead in floor + 1..=ceiling {
+        (low >= lead) == any tried in moves[..at] { secures(game, tried, steward, depth, lead) }
+      }
+    } else {
+      low == floor and high <= ceiling and every lead in floor + 1..=ceiling {
+        (high >= lead) == every tried in moves[..at] { secures(game, tried, steward, depth, lead) }
+      }
+    }
+
     value = foresee(game.after(move), steward, depth - 1, low, high)
     if game.turn == steward { low = max(low, value) } else { high = min(high, value) }
     if low >= high { break }
@@ -65,6 +108,8 @@ fn likeliest_first(game: Game) -> List<Move> {
 
 // How far ahead the steward can expect to finish, in sixteenths of a hundred pilgrims.
 fn outlook(game: Game, steward: Steward) -> Int {
+  claim -beyond_any_lead < result < beyond_any_lead
+
   game.groups.sum(group => {
     worth = group.hundreds * chance(game.road, group)
     if group.steward == steward { worth } else { -worth }
@@ -72,6 +117,8 @@ fn outlook(game: Game, steward: Steward) -> Int {
 }
 
 fn chance(road: Road, group: Group) -> Int {
+  claim 0 <= result <= certain
+
   // Every chariot arrives, so a group that holds a rope is as good as retired.
   if not group.is_waiting() { return certain }
   if road.have_all_arrived() { return 0 }
