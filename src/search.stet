@@ -110,6 +110,11 @@ fn likeliest_first(game: Game) -> List<Move> {
 fn outlook(game: Game, steward: Steward) -> Int {
   claim -beyond_any_lead < result < beyond_any_lead
 
+  // Once the game is over there's nothing left to guess, so he's playing for the real score.
+  claim if game.is_over() {
+    result == 16 * (game.score(steward) - game.score(steward.other()))
+  }
+
   game.groups.sum(group => {
     worth = group.hundreds * chance(game.road, group)
     if group.steward == steward { worth } else { -worth }
