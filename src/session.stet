@@ -65,8 +65,14 @@ pub fn Session.respond(edit self, line: Str) -> List<Text> uses nothing {
   claim if (old @game).turn is :you { @game.turn is :you or @game.is_over() }
   claim @skill == old @skill
 
-  // Mistakes, refusals and questions cost no move.
-  claim Game.play returned _ or @game == old @game
+  // Every order that names a move is put to the rules. Mistakes, refusals and questions cost no
+  // move.
+  claim commands.parse(line) called
+  claim after commands.parse(_) returned :order(order) { Order.as_move(order, old @game) called }
+  claim after Order.as_move(_, _) returned move { Game.play(_, move) called }
+  claim if @game != old @game {
+    commands.parse(line) returned :order(_) and Game.play returned _
+  }
 
   command = commands.parse(line) catch mistake { return wrapped(mistake.message) }
   match command {
