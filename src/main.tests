@@ -19,6 +19,12 @@ test "a random day can be played again by its number" with scenarios {
   })
 }
 
+test "without a day, the road isn't always the same" with scenarios {
+  with_program(() => {
+    expect Set.of(List.filled_by(3, _ => run_command("").stdout)).size > 1
+  })
+}
+
 test "the rival answers a move, even after a line that isn't text" with scenarios {
   with_program(() => {
     played = run_command("--day 7 --rival gentle", input: concat([[0xff], "\r\npull 1000\r\n"]))

@@ -44,6 +44,10 @@ test "he says nothing when nobody is put out, or when you only join him" {
 
   begun = played(everyone_at(5), [(2, :walk(6)), (3, :pull(:taladhwaja))])
   expect manners.on(begun, 4, :pull(:taladhwaja)) is none
+
+  yours_elsewhere =
+    played(both_at([3, 5, 0, 0, 0, 0, 0, 0, 0, 0, 0, 0, 0]), [(2, :pull(:darpadalana))])
+  expect manners.on(yours_elsewhere, 3, :pull(:taladhwaja)) is none
 }
 
 test "he uses every apology before he repeats one" (day: u32) {

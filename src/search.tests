@@ -35,6 +35,14 @@ test "even when he's gentle, he beats a steward who moves at random" {
   expect game.is_over() and game.leader() == :rival
 }
 
+test "he rates a group by how many walks it is from a rope" {
+  // The ropes lie along posts 5 to 8, since Taladhwaja has arrived.
+  road = Road { posts: [12, 6, 4] }
+  (hundreds, post, sixteenths) =
+    each((20, 5, 10), (20, 8, 10), (20, 4, 7), (20, 9, 7), (20, 12, 4), (6, 12, 6), (2, 11, 7))
+  expect chance(road, Group { steward: :you, hundreds, post, status: :waiting(none) }) == sixteenths
+}
+
 test "he sets a chariot off early when your biggest crowd reaches its ropes" {
   start = both_at([5, 5, 0, 0, 5, 0, 0, 0, 0, 12, 12, 12, 7])
   game = played(start, [(6, :pull(:taladhwaja)), (6, :pull(:taladhwaja)), (20, :walk(6))])

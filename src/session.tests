@@ -117,6 +117,12 @@ test "any line gets an answer" (line: Text) {
   expect not session.respond(line).is_empty()
 }
 
+test "a session plays the day that it was asked for" (day: u32) {
+  session = Session.new(day, :gentle)
+  expect session.game == setup.deal(day) and session.manners == Manners.new(day)
+}
+
+expect choices(played(everyone_at(5), [(2, :pull(:taladhwaja)), (2, :walk(6))])).size == 12
 expect choices(everyone_at(5))[0] == "  200 at post 5:  pull Taladhwaja, walk to 2 3 4 6"
 expect choices(everyone_at(12))[12] == " 2000 at post 12: walk to 11"
 

@@ -12,6 +12,14 @@ expect told(everyone_at(9), 2, :walk(6)).ends_with("to post 6, beside the ropes 
 expect told(everyone_at(5), 12, :pull(:taladhwaja))
   == "Your 1,200 from Sambalpur take up a rope of Taladhwaja. It needs 200 more."
 
+expect told(played(everyone_at(5), [(3, :pull(:taladhwaja))]), 4, :pull(:taladhwaja))
+  .ends_with("It needs 700 more.")
+
+expect told(everyone_at(3), 12, :pull(:darpadalana))
+  .contains("12 wheels turn, and it rolls to post 6!")
+
+expect tell_ending(everyone_at(0)).ends_with("promised the first pull on the journey home.")
+
 test "a haul says who pulled, and who was left behind" {
   start = both_at([5, 0, 0, 0, 0, 0, 0, 0, 0, 0, 5, 0, 6])
   game = played(start, [(12, :pull(:taladhwaja))])
