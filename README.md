@@ -64,23 +64,47 @@ finish a haul with a small party just as his 2,000 get there, or wait where the 
 and let his crowds bring them to you.
 
 ## What's proved, and what's tested
-Proved, for every starting position and every way of playing (src/promises.stet, src/arrival.stet
-and the claims in src/game.stet and src/search.stet):
-- A chariot only moves forward, and does so exactly when a pull gives it enough hands.
+**The rules** are proved for every starting position and every way of playing (src/game.stet, with
+src/legality.stet, src/turns.stet, src/promises.stet and src/arrival.stet):
+- Every new game gives each steward the same thirteen groups, all waiting, and you move first.
+- The stewards take turns, and one is skipped exactly when they have no group left waiting. Neither
+  can walk the other's groups or hand them a rope.
+- A waiting group can take a rope on its steward's turn exactly when it's at one of the two posts
+  ahead of that chariot. It can make exactly the walks described above, and ends up where it was sent.
+- A chariot only moves forward, and does so exactly when a pull gives it enough hands. Everyone who
+  stood at its ropes is then out of their reach, and is refused if they try to pull.
 - All three arrive: until they have, the steward whose turn it is has a legal move, and legal moves
-  can't go on for ever.
+  can't go on for ever. After that, no move is allowed.
 - A group retires exactly when a chariot that it's pulling rolls, and stays retired. No group changes
   its size or its side. A steward's score is the total of their retired groups, and the higher leads.
-- After a roll, that chariot's ropes reach none of the posts that they reached before.
-- Both stewards' moves go through the same rules, a refused move changes nothing, and any move that
-  the search chooses is legal.
+- A refused move changes nothing.
 
-The compiler checks that answering a line uses no clock, random source or file, so nothing after
-setup is left to luck.
+These take each chariot's number of wheels as given. That it's 14, 12 and 16 is only tested.
 
-Only tested:
-- That the walks, the reach of the ropes and the order of turns are the ones described above. Whole
-  games are compared with a separate model.
-- The setup, the reading of commands, the words that announce each move and the winner, and that the
-  picture shows every group that's waiting.
-- That the search finishes, and chooses as well as one that skips nothing.
+**The search** is proved to finish, to choose a legal move whenever there is one, and to choose as
+well as a search of that depth that skips nothing (src/search.stet, src/foresight.stet). "As well"
+is by his own rating of a position. At the end of a game that's proved to be the real difference in
+scores, but whether it's a good guess before then is only tested.
+
+**The conversation** is proved as far as which moves get played (src/session.stet):
+- Once a line has been read as a move, that move is put to the rules. No other line changes the game.
+- Every other move is his, made on his turn and through the same rules, and is the one that his
+  search found at his skill's depth. He has always finished before you're asked again.
+- The move that a hint spells out comes from a search of four moves.
+
+The compiler checks that dealing a numbered day and answering a line use no clock, random source or
+file, so nothing after setup is left to luck.
+
+**Only tested:**
+- Where the groups stand at setup.
+- Which move a typed line means, that `--day` and `--rival` take effect, that the three rivals look
+  2, 4 and 6 moves ahead, and the exit codes.
+- All that's printed: the picture with its scores, crowds and captions, the news, hints, refusals and
+  prompts, who's announced as the winner, and his apologies and last word.
+- That nobody is hurt, no deity is named and no chariot has an owner. The test only looks for a list
+  of words, so new wording still needs a reader.
+- That the program doesn't crash. Only playing a move by the rules is proved not to. The rest has
+  checks that stop the program if a bug is reached, and the proofs cover the calls that get past them.
+
+Whole games are also compared with a separate model of the rules, and test/play.sh plays the built
+program against each rival.
