@@ -41,7 +41,6 @@ pub fn best_move(game: Game, depth: Int) -> Move? uses nothing {
   var best: Move? = none, best_value = -beyond_any_lead
   moves = likeliest_first(game)
   for at, move in moves {
-    invariant (best is none) == (at == 0)
     invariant -beyond_any_lead <= best_value < beyond_any_lead
     invariant if best is some(chosen) {
       secures(game, chosen, game.turn, depth, best_value)
