@@ -74,6 +74,18 @@ pub fn Session.respond(edit self, line: Str) -> List<Text> uses nothing {
     commands.parse(line) returned :order(_) and Game.play returned _
   }
 
+  // The player's move is the one that they ordered, and the rival's is what his search has just
+  // found, looking as far ahead as his skill allows.
+  claim before Game.play(position, move) {
+    (position == old @game and Order.as_move(_, position) returned move)
+      or (position.turn is :rival
+        and last search.best_move(position, (old @skill).depth) returned some(move))
+  }
+
+  // There's no other way to a new position.
+  claim never uses Game.after except [Game.play, search.best_move]
+  claim never uses Game.new
+
   command = commands.parse(line) catch mistake { return wrapped(mistake.message) }
   match command {
     :order(order) => @obey(order)
@@ -95,14 +107,6 @@ pub fn Session.leave(edit self) -> List<Text> {
 // The road is printed before the news, so that the news is still in view on a short screen.
 fn Session.obey(edit self, order: Order) -> List<Text> {
   claim if (old @game).turn is :you { @game.turn is :you or @game.is_over() }
-
-  // The player's move is the one that they ordered, and the rival's is what his search has just
-  // found, looking as far ahead as his skill allows.
-  claim before Game.play(position, move) {
-    (position == old @game and Order.as_move(order, position) returned move)
-      or (position.turn is :rival
-        and last search.best_move(position, (old @skill).depth) returned some(move))
-  }
 
   move = order.as_move(@game) catch mistake { return wrapped(mistake.message) }
   var news = @play(move) catch refusal {
