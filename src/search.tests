@@ -1,4 +1,5 @@
 import random
+import tasks
 import ./positions { both_at, everyone_at, move_of, played }
 import ./setup { deal }
 
@@ -47,4 +48,29 @@ test "he sets a chariot off early when your biggest crowd reaches its ropes" {
   start = both_at([5, 5, 0, 0, 5, 0, 0, 0, 0, 12, 12, 12, 7])
   game = played(start, [(6, :pull(:taladhwaja)), (6, :pull(:taladhwaja)), (20, :walk(6))])
   expect best_move(game, each(Skill.gentle, Skill.shrewd).depth)?.action == :pull(:taladhwaja)
+}
+
+// One steward hurries to the ropes while the other only strolls. These are the positions from when
+// the first is down to one group, until the other is left to move alone.
+fn as_one_runs_out(day: u32, hurried: Steward, edit rng: random.Rng) -> List<Game> {
+  var game = deal(day), found = List<Game>()
+  while best_move(game, 2) is some(best) {
+    waiting = game.groups.count(group => group.steward == hurried and group.is_waiting())
+    if waiting <= 1 { found.push(game) }
+    if waiting == 0 { break }
+
+    walks = game.legal_moves().filter(move => move.action is :walk(_))
+    game = game.after(if game.turn == hurried { best } else { rng.choice(walks) else best })
+  }
+
+  found
+}
+
+test "he answers promptly, whichever steward runs out of groups first" (day: u32, seed: u32) {
+  set_time_limit(120s)
+  var rng = random.new(seed)
+  for game in as_one_runs_out(day, each(Steward.all), edit rng) {
+    limits = tasks.Limits { cpu: :total(5s) }
+    expect tasks.isolated(limits, () => best_move(game, Skill.masterly.depth)) is not none
+  }
 }
