@@ -8,9 +8,10 @@ three chariots arrive wins. He searches ahead, and is very sorry about it.
     tmp/main                            # a new road each time
     tmp/main --day 12 --rival gentle    # the same day always has the same road
 
-The rival is `gentle`, `shrewd` (the default) or `masterly`, and looks 2, 4 or 6 moves ahead. A game
-takes about sixteen moves each. The program reads and prints whole lines, and needs 80 columns and a
-font with Braille dots, which are the crowds. This is `tmp/main --day 12`, after `pull 800`:
+The rival is `gentle`, `shrewd` (the default) or `masterly`, and looks 2, 4 or 6 moves ahead, counting
+a skipped turn as a move. A game takes about sixteen moves each. The program reads and prints whole
+lines, and needs 80 columns and a font with Braille dots, which are the crowds. This is
+`tmp/main --day 12`, after `pull 800`:
 
 ```text
  THE GRAND ROAD, PURI                         Turns given: you 0, Madhab Babu 0

@@ -1,4 +1,4 @@
-// What it means to look ahead, with no move skipped. The search is proved to agree with this.
+// What it means to look ahead, with no move left untried. The search is proved to agree with this.
 part of search
 
 // Says whether the steward can count on an outlook of at least `lead` after `depth` more moves,
@@ -9,18 +9,29 @@ spec fn is_secure(game: Game, steward: Steward, depth: Int, lead: Int) -> Bool {
   if depth <= 0 or game.is_over() { return outlook(game, steward) >= lead }
   if game.turn == steward {
     any move: Move {
-      game.refusal(move) is none and is_secure(game.after(move), steward, depth - 1, lead)
+      game.refusal(move) is none
+        and is_secure(game.after(move), steward, depth_after(game, move, depth), lead)
     }
   } else {
     every move: Move {
-      if game.refusal(move) is none { is_secure(game.after(move), steward, depth - 1, lead) }
+      if game.refusal(move) is none {
+        is_secure(game.after(move), steward, depth_after(game, move, depth), lead)
+      }
     }
   }
 }
 
 // The same, when the first of those moves is this one.
 spec fn secures(game: Game, move: Move, steward: Steward, depth: Int, lead: Int) -> Bool {
-  game.refusal(move) is none and is_secure(game.after(move), steward, depth - 1, lead)
+  game.refusal(move) is none
+    and is_secure(game.after(move), steward, depth_after(game, move, depth), lead)
+}
+
+// A move uses up one of the moves that he looks ahead, and so does skipping the other steward's.
+spec fn depth_after(game: Game, move: Move, depth: Int) -> Int {
+  require game.refusal(move) is none
+
+  if game.after(move).turn != game.turn { depth - 1 } else { depth - 2 }
 }
 
 proof fn a_smaller_lead_is_secure_too(
@@ -43,7 +54,13 @@ proof fn a_smaller_lead_is_secure_too(
         secures(game, move, steward, depth, smaller)
       }
     } by {
-      a_smaller_lead_is_secure_too(game.after(move), steward, depth - 1, lead, smaller)
+      a_smaller_lead_is_secure_too(
+        game.after(move),
+        steward,
+        depth_after(game, move, depth),
+        lead,
+        smaller,
+      )
     }
   }
 }
@@ -62,7 +79,7 @@ proof fn no_lead_is_that_large(game: Game, steward: Steward, depth: Int) {
           and not secures(game, move, steward, depth, beyond_any_lead)
       }
     } by {
-      no_lead_is_that_large(game.after(move), steward, depth - 1)
+      no_lead_is_that_large(game.after(move), steward, depth_after(game, move, depth))
     }
   }
 }

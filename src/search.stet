@@ -5,7 +5,7 @@ import ./game { Game, Move, there_is_always_a_move }
 import ./pilgrims { Group, Steward, pace }
 import ./road { Chariot, Post, Road, last_post, rope_length }
 
-// The depth counts both stewards' moves.
+// The depth counts both stewards' moves, including those of a steward who's skipped.
 pub table Skill | depth: Int {
   gentle        | 2
   shrewd        | 4
@@ -52,8 +52,10 @@ pub fn best_move(game: Game, depth: Int) -> Move? uses nothing {
       not secures(game, tried, game.turn, depth, best_value + 1)
     }
 
-    value = foresee(game.after(move), game.turn, depth - 1, best_value, beyond_any_lead)
-    proof no_lead_is_that_large(game.after(move), game.turn, depth - 1)
+    next = game.after(move)
+    left = depth - moves_between(game, next)
+    value = foresee(next, game.turn, left, best_value, beyond_any_lead)
+    proof no_lead_is_that_large(next, game.turn, left)
     if best is none or value > best_value {
       best = move
       best_value = value
@@ -87,12 +89,19 @@ fn foresee(game: Game, steward: Steward, depth: Int, floor: Int, ceiling: Int) -
       }
     }
 
-    value = foresee(game.after(move), steward, depth - 1, low, high)
+    next = game.after(move)
+    value = foresee(next, steward, depth - moves_between(game, next), low, high)
     if game.turn == steward { low = max(low, value) } else { high = min(high, value) }
     if low >= high { break }
   }
 
   if game.turn == steward { low } else { high }
+}
+
+// Being skipped counts as a move. Only the other steward's answer lets the search rule a move out,
+// so with nobody to answer, it would have to try every run of six moves by the same steward.
+fn moves_between(game: Game, next: Game) -> Int {
+  if next.turn == game.turn { 2 } else { 1 }
 }
 
 // Trying good moves first lets the search skip most of the others. It also settles ties in favor of

@@ -5,9 +5,15 @@ import ./setup { deal }
 
 // A search that skips nothing.
 fn minimax(game: Game, steward: Steward, depth: Int) -> Int {
-  if depth == 0 or game.is_over() { return outlook(game, steward) }
-  values = game.legal_moves().map(move => minimax(game.after(move), steward, depth - 1))
+  if depth <= 0 or game.is_over() { return outlook(game, steward) }
+  values = game.legal_moves().map(move => minimax_after(game, move, steward, depth))
   (if game.turn == steward { values.max() } else { values.min() }) else panic("there's no move")
+}
+
+fn minimax_after(game: Game, move: Move, steward: Steward, depth: Int) -> Int {
+  next = game.after(move)
+  is_other_skipped = not next.groups.any(group => group.steward != game.turn and group.is_waiting())
+  minimax(next, steward, depth - if is_other_skipped { 2 } else { 1 })
 }
 
 fn any_move(game: Game, edit rng: random.Rng) -> Move {
@@ -19,7 +25,7 @@ test "skipping moves never costs him the best one" {
   var game = deal(day), rng = random.new(day)
   while best_move(game, 3) is some(best) {
     if game.legal_moves().size <= 20 {
-      expect minimax(game.after(best), game.turn, 2) == minimax(game, game.turn, 3)
+      expect minimax_after(game, best, game.turn, 3) == minimax(game, game.turn, 3)
     }
 
     game = game.after(any_move(game, edit rng))
