@@ -48,6 +48,7 @@ test "so is a move that what has happened since rules out" {
   (line, explanation) = each(
     ("walk 2000 2", "Your 2,000 have had their turn"),
     ("pull 300 t", "Your 300 have a rope"),
+    ("pull 300", "Your 300 have a rope"),
     ("walk 200 5", "Your 200 have set off the other way"),
     ("pull 800", "Two chariots' ropes lie there."),
     ("pull 800 d", "Your 800 can't reach the rope from post 5."),
