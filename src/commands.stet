@@ -48,6 +48,28 @@ fn parse_chariot(word: Str) -> Chariot {
 
 // Whether the move is allowed is for the rules to say.
 pub fn Order.as_move(self, game: Game) -> Move {
+  // It's the move that was ordered, for the player's own group.
+  claim if succeeds { @describes(game, result) }
+
+  // If a rope wasn't named, it's the only one that the group may take.
+  claim if succeeds {
+    every chariot: Chariot {
+      if self is :pull(_, none) and may_pull(game, result.group, chariot) {
+        result.action == :pull(chariot)
+      }
+    }
+  }
+
+  // The player is only asked which rope when the group may take either.
+  claim if fails {
+    self is :pull(hundreds, none) and any id: GroupId, one: Chariot, other: Chariot {
+      is_yours(game, id, hundreds)
+        and one != other
+        and may_pull(game, id, one)
+        and may_pull(game, id, other)
+    }
+  }
+
   match self {
     :walk(hundreds, post) => Move { group: your_group(game, hundreds), action: :walk(post) }
     :pull(hundreds, named) => {
@@ -55,6 +77,23 @@ pub fn Order.as_move(self, game: Game) -> Move {
       Move { group, action: :pull(named else only_rope_at(game, game.groups[group].post)) }
     }
   }
+}
+
+spec fn Order.describes(self, game: Game, move: Move) -> Bool {
+  match self {
+    :walk(hundreds, post) => is_yours(game, move.group, hundreds) and move.action == :walk(post)
+    :pull(hundreds, named) => is_yours(game, move.group, hundreds)
+      and move.action is :pull(chariot)
+      and (named is none or named == chariot)
+  }
+}
+
+spec fn is_yours(game: Game, id: GroupId, hundreds: Int) -> Bool {
+  game.groups[id].steward is :you and game.groups[id].hundreds == hundreds
+}
+
+spec fn may_pull(game: Game, group: GroupId, chariot: Chariot) -> Bool {
+  game.refusal(Move { group, action: :pull(chariot) }) is none
 }
 
 fn your_group(game: Game, hundreds: Hundreds) -> GroupId {
