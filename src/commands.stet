@@ -74,7 +74,7 @@ pub fn Order.as_move(self, game: Game) -> Move {
     :walk(hundreds, post) => Move { group: your_group(game, hundreds), action: :walk(post) }
     :pull(hundreds, named) => {
       group = your_group(game, hundreds)
-      Move { group, action: :pull(named else only_rope_at(game, game.groups[group].post)) }
+      Move { group, action: :pull(named else only_rope_for(game, group)) }
     }
   }
 }
@@ -101,8 +101,10 @@ fn your_group(game: Game, hundreds: Hundreds) -> GroupId {
     else panic("each steward has a group of each size")
 }
 
-fn only_rope_at(game: Game, post: Post) -> Chariot {
-  match game.road.ropes_at(post) {
+fn only_rope_for(game: Game, group: GroupId) -> Chariot {
+  match Chariot.all.filter(
+    chariot => game.refusal(Move { group, action: :pull(chariot) }) is none
+  ) {
     [chariot] => chariot
     [] => :taladhwaja  // The rules will refuse any of the three, and for the same reason.
     else => fail Mistake.which_rope
