@@ -11,6 +11,9 @@ expect parse("pull {each("8", "850", "1300", "-200", "99999999999999999999")}") 
 expect parse("walk 800 {each("13", "-1", "+2", "x", "99999999999999999999")}") fails :unknown_post
 expect parse("pull 800 x") fails :unknown_chariot
 
+// This is a distance, and not post 1.
+expect parse("walk 300 1 post") fails :unknown_command
+
 test "where two ropes lie, the player has to choose" {
   start = both_at([5, 5, 5, 5, 5, 5, 5, 5, 5, 5, 5, 5, 1])
   game = played(start, [(20, :pull(:nandighosha)), (2, :walk(6))])
