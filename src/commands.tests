@@ -31,3 +31,26 @@ test "every legal move can be typed" (yours: [Post; 13], his: [Post; 13], seed: 
     game.play(move)
   }
 }
+
+// A move can't be undone, so a line that could mean something else mustn't be taken for one.
+test "of all the ways to arrange an order's words, only these are moves" {
+  vocabulary = ["walk", "pull", "800", "to", "post", "5", "n"]
+  var lines: List<Text> = [""], orders = List<(Text, Order)>()
+  for _ in 0..5 {
+    lines = lines.flat_map(start => vocabulary.map(word => "{start} {word}"))
+    for line in lines {
+      command = parse(line) catch _ { continue }
+      if command is :order(order) { orders.push((line.trim(), order)) }
+    }
+  }
+
+  expect orders == [
+    ("pull 800", :pull(8, none)),
+    ("walk 800 5", :walk(8, 5)),
+    ("pull 800 n", :pull(8, :nandighosha)),
+    ("walk 800 to 5", :walk(8, 5)),
+    ("walk 800 post 5", :walk(8, 5)),
+    ("pull 800 to n", :pull(8, :nandighosha)),
+    ("walk 800 to post 5", :walk(8, 5)),
+  ]
+}
