@@ -25,8 +25,10 @@
 - Both stewards start on the same posts, with groups of the same pace shuffled among them.
 - Each chariot has its own lane, so one can pass another. Any number of groups can share a post.
 - A group counts when its chariot rolls, and not when it takes the rope.
-- A refused or misspelled command costs no move. Case and commas don't matter. An empty line prints
-  the road again.
+- A refused or misspelled command costs no move. Case doesn't matter, and commas are dropped, so they
+  don't separate words. An empty line prints the road again.
+- A walk names the post to go to, and never a distance, so `walk 300 1 post` is refused.
+- `pull 800` asks which rope only if that group may take either of two.
 - A hint is the move that a shrewd rival would make in the player's place, whichever rival is playing.
 - Quitting, or the end of the input, ends the game with no winner and exit code 0. Nothing is saved.
   A wrong option, or input that can't be read, gives exit code 2.

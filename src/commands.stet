@@ -16,11 +16,14 @@ pub table Mistake | message: Str {
 
 pub fn parse(line: Str) -> Command {
   plain = line.lower_ascii().replace(",", "")
-  words = plain.words().filter(word => word != "to" and word != "post")
-  match words {
-    ["walk" | "w", group, post] => :order(:walk(parse_group(group), parse_post(post)))
+  match plain.words().list() {
+    ["walk" | "w", group, post]
+      | ["walk" | "w", group, "to" | "post", post]
+      | ["walk" | "w", group, "to", "post", post] =>
+        :order(:walk(parse_group(group), parse_post(post)))
     ["pull" | "p", group] => :order(:pull(parse_group(group), none))
-    ["pull" | "p", group, chariot] => :order(:pull(parse_group(group), parse_chariot(chariot)))
+    ["pull" | "p", group, chariot] | ["pull" | "p", group, "to", chariot] =>
+      :order(:pull(parse_group(group), parse_chariot(chariot)))
     ["moves" | "m"] => :moves
     ["hint"] => :hint
     ["road" | "r"] | [] => :road
