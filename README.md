@@ -72,15 +72,14 @@ src/legality.stet, src/turns.stet, src/promises.stet and src/arrival.stet):
   can walk the other's groups or hand them a rope.
 - A waiting group can take a rope on its steward's turn exactly when it's at one of the two posts
   ahead of that chariot. It can make exactly the walks described above, and ends up where it was sent.
-- A chariot only moves forward, and does so exactly when a pull gives it enough hands. Everyone who
-  stood at its ropes is then out of their reach, and is refused if they try to pull.
+- A chariot only moves forward, and does so exactly when a pull gives it enough hands: 1,400 for
+  Taladhwaja, 1,200 for Darpadalana and 1,600 for Nandighosha. Everyone who stood at its ropes is
+  then out of their reach, and is refused if they try to pull.
 - All three arrive: until they have, the steward whose turn it is has a legal move, and legal moves
   can't go on for ever. After that, no move is allowed.
 - A group retires exactly when a chariot that it's pulling rolls, and stays retired. No group changes
   its size or its side. A steward's score is the total of their retired groups, and the higher leads.
 - A refused move changes nothing.
-
-These take each chariot's number of wheels as given. That it's 14, 12 and 16 is only tested.
 
 **The search** is proved to finish, to choose a legal move whenever there is one, and to choose as
 well as a search of that depth that skips nothing (src/search.stet, src/foresight.stet). "As well"

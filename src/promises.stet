@@ -31,6 +31,12 @@ pub proof fn rolls_exactly_when_enough_pull(game: Game, move: Move, chariot: Cha
   }
 }
 
+pub proof fn enough_is_a_hundred_for_each_wheel() {
+  claim 100 * Chariot.taladhwaja.wheels == 1400
+  claim 100 * Chariot.darpadalana.wheels == 1200
+  claim 100 * Chariot.nandighosha.wheels == 1600
+}
+
 pub proof fn hands_from_either_side_count(game: Game, chariot: Chariot) {
   claim game.hands(chariot) == game.groups
     .filter(group => group.status == :holding(chariot))
