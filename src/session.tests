@@ -154,7 +154,11 @@ test "once all your pilgrims have had a rope, he brings the chariots home" {
     var session = Session { ..Session.new(0, :gentle), game }
     told = session.answer(commands.spelling(game, last))
     expect session.is_over() and told.contains("You gave 11,200 pilgrims a turn")
-    if told.contains("You have nobody left waiting, so he carries on.") { return }
+
+    // It's said once, however many moves he goes on to make.
+    replies = told.count("Madhab Babu's ")
+    expect told.count("You have nobody left waiting, so he carries on.") == min(replies - 1, 1)
+    if replies >= 3 { return }
   }
 
   panic("one of those days should have left him several moves to make")
