@@ -87,7 +87,9 @@ is by his own rating of a position. At the end of a game that's proved to be the
 scores, but whether it's a good guess before then is only tested.
 
 **The conversation** is proved as far as which moves get played (src/session.stet):
-- Once a line has been read as a move, that move is put to the rules. No other line changes the game.
+- Once a line has been read as an order, the move that's put to the rules is the one ordered, for
+  your own group of that size. You're only asked which rope when that group may take either.
+- If the rules allow your move, it isn't taken back. No other line changes the game.
 - Every other move is his, made on his turn and through the same rules, and is the one that his
   search found at his skill's depth. He has always finished before you're asked again.
 - The move that a hint spells out comes from a search of four moves.
@@ -97,8 +99,9 @@ file, so nothing after setup is left to luck.
 
 **Only tested:**
 - Where the groups stand at setup.
-- Which move a typed line means, that `--day` and `--rival` take effect, that the three rivals look
-  2, 4 and 6 moves ahead, and the exit codes.
+- Reading the words of a typed line, that `--day` and `--rival` take effect, that the three rivals
+  look 2, 4 and 6 moves ahead, and the exit codes.
+- That he answers promptly when a steward is running out of groups. Nothing limits his time in general.
 - All that's printed: the picture with its scores, crowds and captions, the news, hints, refusals and
   prompts, who's announced as the winner, and his apologies and last word.
 - That nobody is hurt, no deity is named and no chariot has an owner. The test only looks for a list

@@ -67,7 +67,7 @@ spec fn most_moves_by(group: Group) -> Int {
   }
 }
 
-spec fn most_moves_left(game: Game) -> Int {
+pub spec fn most_moves_left(game: Game) -> Int {
   hauls = Chariot.all.sum(chariot => game.road.hauls_left(chariot))
   hauls * (group_count * most_moves_each + 1) + game.groups.sum(group => most_moves_by(group))
 }

@@ -2,7 +2,7 @@
 import unicode/wrapping
 import ./commands { Order }
 import ./drawing
-import ./game { Game, Move, is_fresh_start }
+import ./game { Game, Move, is_fresh_start, most_moves_left, moves_run_out }
 import ./manners { Manners }
 import ./names
 import ./search { Skill }
@@ -74,6 +74,9 @@ pub fn Session.respond(edit self, line: Str) -> List<Text> uses nothing {
     commands.parse(line) returned :order(_) and Game.play returned _
   }
 
+  // A move that has been played isn't taken back.
+  claim if Game.play returned _ { most_moves_left(@game) < most_moves_left(old @game) }
+
   // The player's move is the one that they ordered, and the rival's is what his search has just
   // found, looking as far ahead as his skill allows.
   claim before Game.play(position, move) {
@@ -107,6 +110,7 @@ pub fn Session.leave(edit self) -> List<Text> {
 // The road is printed before the news, so that the news is still in view on a short screen.
 fn Session.obey(edit self, order: Order) -> List<Text> {
   claim if (old @game).turn is :you { @game.turn is :you or @game.is_over() }
+  claim if Game.play returned _ { most_moves_left(@game) < most_moves_left(old @game) }
 
   move = order.as_move(@game) catch mistake { return wrapped(mistake.message) }
   var news = @play(move) catch refusal {
@@ -115,6 +119,9 @@ fn Session.obey(edit self, order: Order) -> List<Text> {
 
   var replies = 0
   while @game.turn is :rival and search.best_move(@game, @skill.depth) is some(reply) {
+    invariant 0 <= most_moves_left(@game) < most_moves_left(old @game)
+    decreases most_moves_left(@game)
+
     if replies == 1 {
       news += paragraphs([wrapped("You have nobody left waiting, so he carries on.")])
     }
@@ -128,8 +135,11 @@ fn Session.obey(edit self, order: Order) -> List<Text> {
 }
 
 fn Session.play(edit self, move: Move) -> List<Text> {
+  claim if succeeds { 0 <= most_moves_left(@game) < most_moves_left(old @game) }
+
   before = @game
   @game.play(move)
+  proof moves_run_out(before, move)
   var lines = wrapped(story.tell_move(before, move, @game))
   if @manners.remark(before, move, @game) is some(remark) { lines += spoken(remark) }
   lines
