@@ -7,6 +7,14 @@
 - **What if a group is larger than the chariot needs?** Here all of them pull, and all of them count.
   A group is never split.
 - **What if the stewards finish level?** Here they share the day.
+- **How long may the masterly rival think?** Here he has no time limit, since a clock would make the
+  same moves give different games. He usually takes under a second, but about ten in a rare position,
+  and prints nothing meanwhile. A deeper look at which move to try first cuts that to about three,
+  and makes his usual move about half as slow again.
+- **Should moving first be evened out?** Here the player always does. With both sides searching four
+  moves ahead, the first won 176 of 300 days.
+- **Should the game end once a steward has nobody left waiting?** That steward can't be caught. Here
+  it's played out, so that the chariots arrive, which can take the player many more moves.
 
 ## Rules that must always hold
 1. A chariot only moves forward, and it moves exactly when enough people hold its ropes, whoever's
