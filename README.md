@@ -82,7 +82,7 @@ src/legality.stet, src/turns.stet, src/promises.stet and src/arrival.stet):
 - A refused move changes nothing.
 
 **The search** is proved to finish, to choose a legal move whenever there is one, and to choose as
-well as a search of that depth that skips nothing (src/search.stet, src/foresight.stet). "As well"
+well as a search of that depth that tries every move (src/search.stet, src/foresight.stet). "As well"
 is by his own rating of a position. At the end of a game that's proved to be the real difference in
 scores, but whether it's a good guess before then is only tested.
 
