@@ -99,6 +99,13 @@ test "the prompt names each group that can pull, once" {
     == ["Your move. Nobody of yours is at a rope."]
 }
 
+test "the prompt doesn't say that a group which holds a rope isn't at one" {
+  var session = Session.new(1420, :shrewd)
+  told = session.answer("pull 1000")
+  expect told.contains("Your 1,000 from Ranchi take up a rope of Darpadalana.")
+  expect told.ends_with("Your move. Nobody of yours is ready to pull.")
+}
+
 test "each question gets its own answer, by any of its names" {
   var session = Session.new(1, :gentle)
   expect session.respond(each("moves", "m")) == choices(session.game)
