@@ -106,6 +106,26 @@ test "the prompt doesn't say that a group which holds a rope isn't at one" {
   expect told.ends_with("Your move. Nobody of yours is ready to pull.")
 }
 
+test "all through a game, the prompt names exactly those who may pull" (day: u32, seed: u32) {
+  var session = Session.new(day, :gentle), rng = random.new(seed)
+  var told = session.opening().join(" ")
+  while rng.choice(session.game.legal_moves()) is some(move) {
+    game = session.game
+    ready = game.groups
+      .filter(group => group.steward is :you and group.status is :waiting(_))
+      .filter(group => game.road.posts.any(post => group.post - post is 1 | 2))
+      .map(group => "{group.hundreds}00")
+    expected = if ready.is_empty() {
+      "Nobody of yours is ready to pull."
+    } else {
+      "Ready to pull: {ready.join(", ")}."
+    }
+
+    expect told.cut_text("Your move. ").1 == expected
+    told = session.answer(commands.spelling(game, move))
+  }
+}
+
 test "each question gets its own answer, by any of its names" {
   var session = Session.new(1, :gentle)
   expect session.respond(each("moves", "m")) == choices(session.game)
