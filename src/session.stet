@@ -157,7 +157,10 @@ fn Session.prompt(self) -> List<Text> {
     }
   }
 
-  if sizes.is_empty() { return wrapped("Your move. Nobody of yours is at a rope.") }
+  if sizes.is_empty() {
+    return wrapped("Your move. Nobody of yours is ready to pull.")
+  }
+
   wrapped("Your move. Ready to pull: {sizes.join(", ")}.")
 }
 

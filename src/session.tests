@@ -86,7 +86,7 @@ test "a move is answered by the new road, both stewards' news, his apology and t
     `    Madhab Babu: "Your 2,500, and so very near! I shall think of them whenever`,
     `    I see a coconut, and I live in Puri."`,
     "",
-    "Your move. Nobody of yours is at a rope.",
+    "Your move. Nobody of yours is ready to pull.",
   ]
 }
 
@@ -96,7 +96,7 @@ test "the prompt names each group that can pull, once" {
   session = Session.new(0, :gentle)
   expect Session { ..session, game }.prompt() == ["Your move. Ready to pull: 200, 1100."]
   expect Session { ..session, game: everyone_at(9) }.prompt()
-    == ["Your move. Nobody of yours is at a rope."]
+    == ["Your move. Nobody of yours is ready to pull."]
 }
 
 test "the prompt doesn't say that a group which holds a rope isn't at one" {
