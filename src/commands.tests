@@ -4,6 +4,8 @@ import ./positions { both_at, played }
 expect parse(each("walk 1500 to 5", "  W 1,500\t5 ", "Walk 1500 to post 5")) == :order(:walk(15, 5))
 expect parse(each("pull 800", "p 800")) == :order(:pull(8, none))
 expect parse(each("pull 800 Nandighosha", "p 800 n")) == :order(:pull(8, :nandighosha))
+expect parse("pull 800, t") == :order(:pull(8, :taladhwaja))
+expect parse("w 1,100, to 8") == :order(:walk(11, 8))
 expect parse(each("", " ", "road")) == :road
 
 expect parse(each("dance", "walk", "walk 800", "pull", "quit now")) fails :unknown_command

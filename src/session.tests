@@ -67,6 +67,22 @@ test "so is a move that what has happened since rules out" {
   expect session.game == game
 }
 
+test "a stray comma between digits is refused, and costs nothing" {
+  bad_size = "Name a group by its size, as it's written below the road."
+  bad_post = "The posts are numbered from 0 to 12."
+  (line, explanation) = each(
+    ("w 2000 1,0", bad_post),
+    ("w 200 0,3", bad_post),
+    ("p 8,00", bad_size),
+    ("w 11,00 8", bad_size),
+    ("w 1,1,0,0 8", bad_size),
+    ("w 800,5", "Try 'walk 800 to 5', 'pull 800', 'moves', 'hint', 'road', 'help' or 'quit'."),
+  )
+  var session = Session.new(12, :shrewd)
+  expect session.answer(line) == explanation
+  expect session == Session.new(12, :shrewd)
+}
+
 test "a move is answered by the new road, both stewards' news, his apology and the next prompt" {
   start = both_at([5, 5, 0, 0, 5, 0, 0, 0, 0, 12, 12, 12, 7])
   game = played(start, [(6, :pull(:taladhwaja)), (6, :pull(:taladhwaja))])
