@@ -13,6 +13,10 @@ expect parse("pull {each("8", "850", "1300", "-200", "99999999999999999999")}") 
 expect parse("walk 800 {each("13", "-1", "+2", "x", "99999999999999999999")}") fails :unknown_post
 expect parse("pull 800 x") fails :unknown_chariot
 
+// 800 has no thousands, and so no comma. A sign or a zero in front of a size does no harm.
+expect parse("pull 0,800") fails :unknown_group
+expect parse("pull {each("+", "0")}{each("1100", "1,100")}") == :order(:pull(11, none))
+
 // This is a distance, and not post 1.
 expect parse("walk 300 1 post") fails :unknown_command
 
@@ -55,4 +59,43 @@ test "of all the ways to arrange an order's words, only these are moves" {
     ("pull 800 to n", :pull(8, :nandighosha)),
     ("walk 800 to post 5", :walk(8, 5)),
   ]
+}
+
+// Puts a comma in front of each of these positions, which are in rising order.
+fn with_commas_at(line: Str, places: [Int]) -> Text {
+  var typed = "{line}"
+  for at in reverse places { typed.insert(at, ",") }
+  typed
+}
+
+test "wherever one or two commas fall in an order, it's the same order or else it's refused" {
+  hundreds = each(group_sizes)
+  var orders: List<(Text, Order)> = [
+    ("p {hundreds}00", :pull(hundreds, none)),
+    ("p {hundreds}00 to ta", :pull(hundreds, :taladhwaja)),
+  ]
+  for post in 0..=12 {
+    orders.push(("w {hundreds}00 {post}", :walk(hundreds, post)))
+  }
+
+  orders.push(("w {hundreds}00 to post 0010", :walk(hundreds, 10)))
+
+  size_end = "w {hundreds}00".size
+  for (line, order) in orders {
+    for first in 0..=line.size {
+      var choices: List<List<Int>> = [[first]]
+      for second in first..=line.size { choices.push([first, second]) }
+      for places in choices {
+        typed = with_commas_at(line, places)
+        in_size = places.filter(at => "w ".size < at < size_end)
+        if in_size != [] and in_size != [size_end - 3] {
+          expect parse(typed) fails :unknown_group
+        } else if places.any(at => size_end < at < line.size and line[at - 1].is_digit()) {
+          expect parse(typed) fails :unknown_post
+        } else {
+          expect parse(typed) == :order(order)
+        }
+      }
+    }
+  }
 }
