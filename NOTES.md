@@ -27,8 +27,11 @@ None.
 - A group counts when its chariot rolls, and not when it takes the rope. It's never split.
 - Stewards who finish level share the day.
 - A game is played out even when a steward has nobody waiting, because the chariots must arrive.
-- A refused or misspelled command costs no move. Case doesn't matter, and commas are dropped, so they
-  don't separate words. An empty line prints the road again.
+- A refused or misspelled command costs no move. Case doesn't matter. An empty line prints the road
+  again.
+- A comma between digits is accepted only as the thousands comma of a group's size, as in `1,100`. Any
+  other, even a doubled one as in `1,,0`, gets the line refused. Commas elsewhere are ignored, and
+  never separate words.
 - A walk names the post to go to, and never a distance, so `walk 300 1 post` is refused.
 - `pull 800` asks which rope only if that group may take either of two.
 - A hint is the move that a shrewd rival would make in the player's place, whichever rival is playing.

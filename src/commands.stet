@@ -1,5 +1,6 @@
 // What the player can type, and which move it means.
 import ./game { Game, GroupId, Move }
+import ./names { headcount }
 import ./pilgrims { Hundreds, group_sizes }
 import ./road { Chariot, Post }
 
@@ -15,7 +16,7 @@ pub table Mistake | message: Str {
 }
 
 pub fn parse(line: Str) -> Command {
-  plain = line.lower_ascii().replace(",", "")
+  plain = without_loose_commas(line.lower_ascii())
   match plain.words().list() {
     ["walk" | "w", group, post]
       | ["walk" | "w", group, "to" | "post", post]
@@ -33,9 +34,30 @@ pub fn parse(line: Str) -> Command {
   }
 }
 
+// Commas between digits are kept, since dropping them would join two numbers into a third.
+fn without_loose_commas(line: Str) -> Text {
+  var kept = "", commas = 0, is_after_digit = false
+  for char in line.chars {
+    if char == ',' {
+      commas += 1
+      continue
+    }
+
+    if is_after_digit and char.is_digit() { kept.add(",".repeat(commas)) }
+    kept.push_char(char)
+    commas = 0
+    is_after_digit = char.is_digit()
+  }
+
+  kept
+}
+
+// The only comma that a size may have is the one that it's printed with, as in 1,100.
 fn parse_group(word: Str) -> Hundreds {
-  group_sizes.first_where(hundreds => word.to_int() == 100 * hundreds)
-    else fail Mistake.unknown_group
+  group_sizes.first_where(hundreds => {
+    size = 100 * hundreds
+    word.replace(headcount(hundreds), "{size}").to_int() == size
+  }) else fail Mistake.unknown_group
 }
 
 // A sign is refused, since someone who types +2 means two posts on, and not post 2.
