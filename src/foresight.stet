@@ -27,6 +27,20 @@ spec fn secures(game: Game, move: Move, steward: Steward, depth: Int, lead: Int)
     and is_secure(game.after(move), steward, depth_after(game, move, depth), lead)
 }
 
+spec fn is_first_to_secure(
+  game: Game,
+  moves: [Move],
+  at: Int,
+  move: Move,
+  depth: Int,
+  lead: Int,
+) -> Bool {
+  0 <= at < moves.size
+    and moves[at] == move
+    and secures(game, move, game.turn, depth, lead)
+    and every earlier in moves[..at] { not secures(game, earlier, game.turn, depth, lead) }
+}
+
 // A move uses up one of the moves that he looks ahead, and so does skipping the other steward's.
 spec fn depth_after(game: Game, move: Move, depth: Int) -> Int {
   require game.refusal(move) is none

@@ -46,6 +46,34 @@ test "the rival is the one that was asked for, or else the shrewd one" with scen
   })
 }
 
+test "his replies and hints are the ones that he has always given" with scenarios {
+  set_time_limit(120s)
+  (arguments, input, ending) = each(
+    (
+      "--day 7244 --rival gentle",
+      "walk 600 to 3\n",
+      "1,500 from Kolkata walk from post 0 to post 1, beside the ropes\nof Nandighosha.\n\n"
+        + "Your move. Ready to pull: 600.",
+    ),
+    (
+      "--day 12",
+      "pull 800, t\nw 1,100, to 8\n",
+      "600 from Dhenkanal take up a rope of Nandighosha. It needs 1,000\nmore.\n\n"
+        + "Your move. Ready to pull: 300, 400, 600, 900, 1000.",
+    ),
+    (
+      "--day 54 --rival masterly",
+      "w 900 9\nw 600 3\nhint\n",
+      "2,000 from Bhubaneswar walk from post 8 to post 7.\n\n"
+        + "Your move. Ready to pull: 600, 800, 1000.\n"
+        + `Madhab Babu lowers his voice. "In your place, I should pull 1000."`,
+    ),
+  )
+  with_program(() => {
+    expect run_command(arguments, input: input).stdout.contains("{ending}\nMadhab Babu bows")
+  })
+}
+
 const readme: [u8] = embed "../README.md"
 
 test "the picture in README.md is what the program prints" with scenarios {

@@ -38,7 +38,16 @@ pub fn best_move(game: Game, depth: Int) -> Move? uses nothing {
     }
   }
 
+  // Of equally good moves he takes the first, so the order in which `foresee` tries the answers to
+  // them can't change his choice.
+  claim if result is some(chosen) {
+    any at: Int, lead: Int {
+      is_first_to_secure(game, likeliest_first(game), at, chosen, depth, lead)
+    }
+  }
+
   var best: Move? = none, best_value = -beyond_any_lead
+  spec var best_at = 0
   moves = likeliest_first(game)
   for at, move in moves {
     invariant -beyond_any_lead <= best_value < beyond_any_lead
@@ -52,6 +61,10 @@ pub fn best_move(game: Game, depth: Int) -> Move? uses nothing {
       not secures(game, tried, game.turn, depth, best_value + 1)
     }
 
+    invariant if best is some(chosen) {
+      is_first_to_secure(game, moves, best_at, chosen, depth, best_value)
+    }
+
     next = game.after(move)
     left = depth - moves_between(game, next)
     value = foresee(next, game.turn, left, best_value, beyond_any_lead)
@@ -59,6 +72,7 @@ pub fn best_move(game: Game, depth: Int) -> Move? uses nothing {
     if best is none or value > best_value {
       best = move
       best_value = value
+      spec best_at = at
     }
   }
 

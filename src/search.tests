@@ -32,6 +32,32 @@ test "skipping moves never costs him the best one" {
   }
 }
 
+// The same day and moves must always get the same replies, so this can never change.
+test "of equally good moves, he takes the one that looks best at once, and then the first listed" {
+  (depth, most_moves) = each((2, 60), (4, 10), (6, 5))
+  var compared = 0
+  for day in 0..30 {
+    var game = deal(u32(day)), rng = random.new(day)
+    while not game.is_over() {
+      next = game.after(any_move(game, edit rng))
+      if max(game.legal_moves().size, next.legal_moves().size) <= most_moves {
+        ranked = game.legal_moves().sorted_by(
+          move => (
+            -minimax_after(game, move, game.turn, depth),
+            -outlook(game.after(move), game.turn),
+          )
+        )
+        expect best_move(game, depth) == ranked[0]
+        compared += 1
+      }
+
+      game = next
+    }
+  }
+
+  expect compared >= 10
+}
+
 test "even when he's gentle, he beats a steward who moves at random" {
   day = each(0..10)
   var game = deal(u32(day)), rng = random.new(day)

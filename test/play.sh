@@ -28,7 +28,15 @@ for rival in gentle shrewd masterly; do
   # The same day and the same moves give the same game, word for word.
   { "$PROGRAM" --day 4294967295 --rival $rival < moves; echo "exit $?"; } | cmp - played
   grep -v '^A TURN AT THE ROPE' played | cksum >> games
+  grep -e "^Madhab Babu's " -e 'In your place' played | cksum >> choices
 done
+
+# His replies and hints are the ones that he has always given. Only new wording may change these.
+cmp choices <<'END'
+1468016391 2252
+4272186864 2908
+223708457 2384
+END
 
 # The option changes how he plays, and not just the title.
 test "$(sort -u games | wc -l)" -eq 3
