@@ -1,5 +1,6 @@
 import random
 import tasks
+import ./game { Action }
 import ./positions { both_at, everyone_at, move_of, played }
 import ./setup { deal }
 
@@ -105,4 +106,49 @@ test "he answers promptly, whichever steward runs out of groups first" (day: u32
     limits = tasks.Limits { cpu: :total(5s) }
     expect tasks.isolated(limits, () => best_move(game, Skill.masterly.depth)) is not none
   }
+}
+
+// The player's turn in games where the moves that look best at once turn out to be poor ones. It
+// took several hundred games to find these.
+const traps: List<(u32, List<(Int, Action)>)> = [
+  (
+    54,
+    [
+      (9, :walk(9)),
+      (8, :pull(:darpadalana)),
+      (6, :walk(3)),
+      (20, :walk(7)),
+      (3, :walk(5)),
+      (20, :walk(6)),
+      (11, :walk(8)),
+      (20, :pull(:taladhwaja)),
+      (3, :walk(7)),
+      (15, :pull(:taladhwaja)),
+      (11, :walk(7)),
+      (6, :pull(:nandighosha)),
+    ],
+  ),
+  (
+    58,
+    [
+      (5, :walk(4)),
+      (20, :walk(6)),
+      (3, :walk(5)),
+      (10, :pull(:darpadalana)),
+      (6, :walk(8)),
+      (20, :pull(:taladhwaja)),
+      (8, :walk(3)),
+      (15, :pull(:taladhwaja)),
+    ],
+  ),
+]
+
+test "he answers promptly where first looks mislead, whatever the player does" (seed: u32) {
+  set_time_limit(120s)
+  (day, moves) = each(traps)
+  game = played(deal(day), moves)
+  var rng = random.new(seed)
+  next = game.after(any_move(game, edit rng))
+  limits = tasks.Limits { cpu: :total(5s) }
+  expect tasks.isolated(limits, () => best_move(next, Skill.masterly.depth)) is not none
 }
