@@ -35,6 +35,7 @@ test "skipping moves never costs him the best one" {
 
 // The same day and moves must always get the same replies, so this can never change.
 test "of equally good moves, he takes the one that looks best at once, and then the first listed" {
+  set_time_limit(120s)
   (depth, most_moves) = each((2, 60), (4, 10), (6, 5))
   var compared = 0
   for day in 0..30 {
@@ -143,12 +144,15 @@ const traps: List<(u32, List<(Int, Action)>)> = [
   ),
 ]
 
-test "he answers promptly where first looks mislead, whatever the player does" (seed: u32) {
+type MoveIndex = Int where 0 <= it < 50
+
+test "he answers promptly where first looks mislead, whatever the player does" (at: MoveIndex) {
   set_time_limit(120s)
   (day, moves) = each(traps)
   game = played(deal(day), moves)
-  var rng = random.new(seed)
-  next = game.after(any_move(game, edit rng))
+  expect game.legal_moves().size <= 50
+  move = game.legal_moves().get(at) else return
+  next = game.after(move)
   limits = tasks.Limits { cpu: :total(5s) }
   expect tasks.isolated(limits, () => best_move(next, Skill.masterly.depth)) is not none
 }

@@ -1,14 +1,16 @@
 #!/bin/sh
 # By the seventh move, the moves that look best at once are poor ones, which is the search's worst
-# case. The masterly rival's replies should take about three seconds in all.
+# case. The masterly rival's reply should take less than his first six do together.
 set -eu
 
 tr ';' '\n' > moves <<'END'
 w 900 9; w 600 3; w 300 5; w 1100 8; w 300 7; w 1100 7; w 1100 6
 END
 
-# This limits processor time, in seconds, so a busy machine doesn't fail it.
-ulimit -t 10
+# Builds differ fivefold in speed, so the limit on processor time is three times what those six take.
+head -n 6 moves | "$PROGRAM" --day 54 --rival masterly > played
+times > spent
+ulimit -t "$(awk -F '[ms]' 'NR == 2 { print int(3 * (60 * $1 + $2)) + 1 }' spent)"
 "$PROGRAM" --day 54 --rival masterly < moves > played
 
 grep "^Madhab Babu's " played > replies
