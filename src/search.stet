@@ -42,13 +42,15 @@ pub fn best_move(game: Game, depth: Int) -> Move? uses nothing {
   // them can't change his choice.
   claim if result is some(chosen) {
     any at: Int, lead: Int {
-      is_first_to_secure(game, likeliest_first(game), at, chosen, depth, lead)
+      is_first_to_secure(game, likeliest_first(game, 1), at, chosen, depth, lead)
     }
   }
 
   var best: Move? = none, best_value = -beyond_any_lead
   spec var best_at = 0
-  moves = likeliest_first(game)
+
+  // This order settles ties, in favor of getting on with it. A deeper one would change his replies.
+  moves = likeliest_first(game, 1)
   for at, move in moves {
     invariant -beyond_any_lead <= best_value < beyond_any_lead
     invariant if best is some(chosen) {
@@ -91,7 +93,9 @@ fn foresee(game: Game, steward: Steward, depth: Int, floor: Int, ceiling: Int) -
   if depth <= 0 or game.is_over() { return outlook(game, steward) }
 
   var low = floor, high = ceiling
-  moves = if depth > 1 { likeliest_first(game) } else { game.legal_moves().reversed() }
+
+  // A search that's two moves shorter costs little beside this one.
+  moves = if depth > 1 { likeliest_first(game, depth - 2) } else { game.legal_moves().reversed() }
   for at, move in moves {
     invariant if game.turn == steward {
       low >= floor and high == ceiling and every lead in floor + 1..=ceiling {
@@ -118,12 +122,18 @@ fn moves_between(game: Game, next: Game) -> Int {
   if next.turn == game.turn { 2 } else { 1 }
 }
 
-// Trying good moves first lets the search skip most of the others. It also settles ties in favor of
-// getting on with it.
-fn likeliest_first(game: Game) -> List<Move> {
+// Trying good moves first lets the search skip most of the others. A move that looks best at once
+// may not survive its answer, so each is rated by looking `depth` moves ahead, and at least one.
+fn likeliest_first(game: Game, depth: Int) -> List<Move> {
   claim is_permutation(result, game.legal_moves())
+  decreases max(depth, 0) + 1
 
-  var rated = game.legal_moves().map(move => (move, outlook(game.after(move), game.turn)))
+  var rated = game.legal_moves().map(move => {
+    next = game.after(move)
+    left = depth - moves_between(game, next)
+    (move, foresee(next, game.turn, left, -beyond_any_lead, beyond_any_lead))
+  })
+
   rated.sort_by(((_, value)) => -value)
   rated.map(((move, _)) => move)
 }
