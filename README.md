@@ -43,7 +43,7 @@ lines, and needs 80 columns and a font with Braille dots, which are the crowds. 
 ```
 
 ## How to play
-You have thirteen groups, each named by its size, and you move first.
+You have thirteen groups, each named by its size, as `1100` or `1,100`, and you move first.
 
 | Type | To |
 |-|-|
@@ -84,7 +84,8 @@ src/legality.stet, src/turns.stet, src/promises.stet and src/arrival.stet):
 **The search** is proved to finish, to choose a legal move whenever there is one, and to choose as
 well as a search of that depth that tries every move (src/search.stet, src/foresight.stet). "As well"
 is by his own rating of a position. At the end of a game that's proved to be the real difference in
-scores, but whether it's a good guess before then is only tested.
+scores, but whether it's a good guess before then is only tested. Of equally good moves, he's proved
+to take the first on his list. That the list begins with those that look best at once is only tested.
 
 **The conversation** is proved as far as which moves get played (src/session.stet):
 - Once a line has been read as an order, the move that's put to the rules is the one ordered, for
@@ -101,7 +102,9 @@ file, so nothing after setup is left to luck.
 - Where the groups stand at setup.
 - Reading the words of a typed line, that `--day` and `--rival` take effect, that the three rivals
   look 2, 4 and 6 moves ahead, and the exit codes.
-- That he answers promptly when a steward is running out of groups. Nothing limits his time in general.
+- That he answers promptly when a steward is running out of groups, and in some positions where the
+  moves that look best at once are poor. He has no clock, so nothing limits his time in general.
+- That his replies and hints stay the same from one version to the next, in a few recorded games.
 - All that's printed: the picture with its scores, crowds and captions, the news, hints, refusals and
   prompts, who's announced as the winner, and his apologies and last word.
 - That nobody is hurt, no deity is named and no chariot has an owner. The test only looks for a list
