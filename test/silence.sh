@@ -7,7 +7,7 @@ tr ';' '\n' > moves <<'END'
 w 900 9; w 600 3; w 300 5; w 1100 8; w 300 7; w 1100 7; w 1100 6
 END
 
-# Builds differ fivefold in speed, so the limit on processor time is three times what those six take.
+# Builds and machines differ, so the limit on processor time is three times what those six take.
 head -n 6 moves | "$PROGRAM" --day 54 --rival masterly > played
 times > spent
 ulimit -t "$(awk -F '[ms]' 'NR == 2 { print int(3 * (60 * $1 + $2)) + 1 }' spent)"
