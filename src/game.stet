@@ -36,10 +36,14 @@ pub type Game { pub readonly road: Road, pub readonly groups: Groups, pub readon
   claim has_waiting(@groups, @turn) or not has_waiting(@groups, @turn.other())
 
 // Each steward's posts are for their groups from the smallest to the largest.
-pub fn Game.new(yours: [Post; groups_each], his: [Post; groups_each]) -> Game {
+pub fn Game.new(
+  yours: [Post; groups_each],
+  his: [Post; groups_each],
+  first: Steward = :you,
+) -> Game {
   claim not result.is_over()
   claim every group in result.groups { group.is_waiting() }
-  claim is_fresh_start(result)
+  claim is_fresh_start(result, first)
   claim every index in 0..13 {
     result.groups[index].post == yours[index] and result.groups[13 + index].post == his[index]
   }
@@ -55,7 +59,25 @@ pub fn Game.new(yours: [Post; groups_each], his: [Post; groups_each]) -> Game {
     }
   }
 
-  Game { road: Road.new(), groups, turn: :you }
+  Game { road: Road.new(), groups, turn: first }
+}
+
+// A new game, in which each group starts where the other steward's of that size stands in this one,
+// and the other steward is first.
+pub fn Game.with_places_changed(self) -> Game {
+  claim is_fresh_start(result, @turn.other())
+  claim every index in 0..13 {
+    result.groups[index].post == @groups[13 + index].post
+      and result.groups[13 + index].post == @groups[index].post
+  }
+
+  var yours: [Post; groups_each] = [0; groups_each], his: [Post; groups_each] = [0; groups_each]
+  for index in 0..groups_each {
+    yours[index] = @groups[groups_each + index].post
+    his[index] = @groups[index].post
+  }
+
+  Game.new(yours, his, @turn.other())
 }
 
 fn hands_on(groups: [Group], chariot: Chariot) -> Int {

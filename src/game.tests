@@ -133,3 +133,21 @@ test "any game agrees with the paper model, and ends at the temple" (
 
   expect game.road.posts == [12, 12, 12] and game.legal_moves().is_empty()
 }
+
+test "with places changed, each can play as the other did, and gets the other's score" (
+  yours: [Post; 13],
+  his: [Post; 13],
+  seed: u32,
+) {
+  var out = Game.new(yours, his), rng = random.new(seed)
+  var home = out.with_places_changed()
+  expect home == Game.new(his, yours, :rival) and home.turn is :rival
+  while rng.choice(out.legal_moves()) is some(move) {
+    expect home.legal_moves().size == out.legal_moves().size
+    home.play(move_of(home, out.groups[move.group].hundreds, move.action))
+    out.play(move)
+    expect home.score(:you) == out.score(:rival) and home.score(:rival) == out.score(:you)
+  }
+
+  expect home.is_over()
+}

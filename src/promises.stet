@@ -1,11 +1,11 @@
 // What a player can rely on, for every position and every legal move.
 part of game
 
-// Each steward has the same thirteen groups, nobody has done anything yet, and the player is first.
-pub spec fn is_fresh_start(game: Game) -> Bool {
+// Each steward has the same thirteen groups, nobody has done anything yet, and `first` is to move.
+pub spec fn is_fresh_start(game: Game, first: Steward) -> Bool {
   sizes = [200, 300, 400, 500, 600, 700, 800, 900, 1000, 1100, 1200, 1500, 2000]
   game.groups.size == 26
-    and game.turn is :you
+    and game.turn == first
     and game.road.posts == [4, 2, 0]
     and every id in 0..26 {
       game.groups[id].steward == (if id < 13 { Steward.you } else { Steward.rival })

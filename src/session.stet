@@ -38,7 +38,7 @@ const rules = """
 pub type Session { game: Game, day: u32, skill: Skill, manners: Manners, has_left: Bool = false }
 
 pub fn Session.new(day: u32, skill: Skill) -> Session {
-  claim is_fresh_start(result.game) and result.skill == skill
+  claim is_fresh_start(result.game, :you) and result.skill == skill
 
   Session { game: setup.deal(day), day, skill, manners: Manners.new(day) }
 }

@@ -9,7 +9,7 @@ const most_groups_at_a_post = 2
 // The same day always has the same road. The slowest crowds never start at a rope, since whoever
 // moved first would get them a turn for nothing.
 pub fn deal(day: u32) -> Game uses nothing {
-  claim is_fresh_start(result)
+  claim is_fresh_start(result, :you)
 
   var rng = random.new(day), spaces = List<Post>(), posts: [Post; groups_each] = [0; groups_each]
   for post in 0..=last_post { spaces.grow_by(most_groups_at_a_post, post) }
