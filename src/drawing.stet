@@ -1,5 +1,6 @@
 // The road as an architect's model: thin lines, a scale bar, and a pin for each hundred pilgrims.
 import random
+import ./festival { Journey }
 import ./game { Game }
 import ./names { headcount }
 import ./pilgrims { Group, Steward }
@@ -28,18 +29,26 @@ const no_pins = 0x2800
 const pins_per_cell = 8
 const pins_per_row = 35
 
-pub fn picture(game: Game) -> List<Text> {
-  var lines: List<Text> = [spread("THE GRAND ROAD, PURI", tally(game)), ""]
+pub fn picture(game: Game, journey: Journey) -> List<Text> {
+  var lines: List<Text> = [
+    spread("THE GRAND ROAD, PURI", tally("Turns given", steward => game.score(steward))),
+    totals(game, journey),
+  ]
   lines += crowds(game, :rival).reversed()
   lines.push(kerb())
   lines += lanes(game)
   lines.push(kerb())
   lines += crowds(game, :you)
-  lines + scale_bar()
+  lines + scale_bar(journey)
 }
 
-fn tally(game: Game) -> Text {
-  "Turns given: you {headcount(game.score(:you))}, {names.rival} {headcount(game.score(:rival))}"
+fn totals(game: Game, journey: Journey) -> Text {
+  if journey is :out { return "" }
+  spread("", tally("Both journeys", steward => journey.total(game, steward)))
+}
+
+fn tally(heading: Str, count: fn(Steward) -> Int) -> Text {
+  "{heading}: you {headcount(count(:you))}, {names.rival} {headcount(count(:rival))}"
 }
 
 fn spread(left: Str, right: Str) -> Text {
@@ -55,9 +64,10 @@ fn kerb() -> Text {
       .join("─")
 }
 
-fn scale_bar() -> List<Text> {
+fn scale_bar(journey: Journey) -> List<Text> {
+  (start, end) = names.road_ends(journey)
   [
-    spread("‹ Lion Gate", "Gundicha Temple ›"),
+    spread("‹ {start}", "{end} ›"),
     spread("  ├─────┼─────┼─────┼─────┤", "⠂ is 100 pilgrims: his above, yours below"),
     spread(
       "  0    {metres_per_post}   {2 * metres_per_post}       {(4 * metres_per_post).with_commas()} m",

@@ -26,7 +26,7 @@ test "nothing is hidden, and it fits 80 columns" (
   seed: u32,
 ) {
   game = after_random_moves(Game.new(yours, his), moves, seed)
-  lines = picture(game)
+  lines = picture(game, :out)
   expect lines.all(line => line.char_count() < 80)
 
   // The key has one pin of its own.
@@ -52,7 +52,7 @@ test "nothing is hidden, and it fits 80 columns" (
 
 test "each steward's score is beside their own name" {
   game = played(everyone_at(5), [(9, :pull(:taladhwaja)), (20, :pull(:taladhwaja))])
-  expect picture(game)[0].ends_with("Turns given: you 900, Madhab Babu 2,000")
+  expect picture(game, :out)[0].ends_with("Turns given: you 900, Madhab Babu 2,000")
 }
 
 test "the scores, crowds and chariots that it shows are the game's own" (
@@ -62,7 +62,7 @@ test "the scores, crowds and chariots that it shows are the game's own" (
   seed: u32,
 ) {
   game = after_random_moves(Game.new(yours, his), moves, seed)
-  lines = picture(game)
+  lines = picture(game, :out)
   scores = "you {100 * game.score(:you)} Madhab Babu {100 * game.score(:rival)}"
   expect lines[0].replace(",", "").ends_with("Turns given: {scores}")
 
@@ -122,5 +122,15 @@ test "each side's pullers stand along the rope, beside what's still needed" {
 test "the longest caption fits when its chariot is halfway along" {
   start = both_at([7, 7, 7, 7, 7, 7, 7, 7, 7, 7, 7, 7, 3])
   game = played(start, [(20, :pull(:darpadalana)), (11, :pull(:darpadalana))])
-  expect picture(game).all(line => line.char_count() < 80)
+  expect picture(game, :out).all(line => line.char_count() < 80)
+}
+
+test "going home, the picture differs only in its totals and the names of the road's ends" {
+  first = played(everyone_at(5), [(9, :pull(:taladhwaja)), (20, :pull(:taladhwaja))])
+  game = played(everyone_at(5), [(12, :pull(:taladhwaja)), (3, :pull(:taladhwaja))])
+  var expected = picture(game, :out)
+  expect expected[1] == ""
+  expected[1] = "Both journeys: you 2,100, Madhab Babu 2,300".pad_start(79)
+  expected[expected.size - 3] = " ‹ Gundicha Temple{" ".repeat(50)}Lion Gate ›"
+  expect picture(game, :home(first)) == expected
 }

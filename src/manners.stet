@@ -1,4 +1,5 @@
 // What the rival says. He's sorry about the player and the pilgrims, and makes fun only of himself.
+import ./festival { Journey }
 import ./game { Game, Move }
 import ./names { headcount }
 import ./pilgrims { Steward }
@@ -46,10 +47,13 @@ const on_being_borrowed_from = [
 
 pub const greeting = "After you, please. And may I say now, to save time later, how sorry I am."
 
-pub table last_word(winner: Steward?) -> Str {
-  some(:you)   => "I apologize for having been so much in your way. You must let me buy the khaja."
-  some(:rival) => "I am mortified. Come on the journey home, and give me the chance to lose properly."
-  none         => "Level! Then neither of us need apologize. I hardly know what to do with my evening."
+pub fn last_word(winner: Steward?, journey: Journey) -> Text {
+  match winner {
+    some(:you) => "I apologize for having been so much in your way. You must let me buy the khaja."
+    some(:rival) =>
+      "I am mortified. Come {names.next_time(journey)}, and give me the chance to lose properly."
+    none => "Level! Then neither of us need apologize. I hardly know what to do with my evening."
+  }
 }
 
 // He remembers what he has said, so as not to repeat himself while he has anything new to say.

@@ -1,4 +1,5 @@
-// What people and crowds are called, wherever they're printed.
+// What people, places and crowds are called, wherever they're printed.
+import ./festival { Journey }
 import ./pilgrims { group_count }
 
 pub const rival = "Madhab Babu"
@@ -12,3 +13,15 @@ pub const home_towns: [Str; group_count] = [
 ]
 
 pub fn headcount(hundreds: Int) -> Text { (100 * hundreds).with_commas() }
+
+// What stands at post 0, and what stands at the last post.
+pub table road_ends(journey: Journey) -> (Str, Str) {
+  :out     => ("Lion Gate", "Gundicha Temple")
+  :home(_) => ("Gundicha Temple", "Lion Gate")
+}
+
+// When the chariots will next be pulled.
+pub table next_time(journey: Journey) -> Str {
+  :out     => "on the journey home"
+  :home(_) => "next year"
+}

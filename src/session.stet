@@ -2,6 +2,7 @@
 import unicode/wrapping
 import ./commands { Order }
 import ./drawing
+import ./festival { Journey }
 import ./game { Game, Move, is_fresh_start, most_moves_left, moves_run_out }
 import ./manners { Manners }
 import ./names
@@ -35,7 +36,14 @@ const rules = """
   next, and let your rival's crowds bring them to you.
   """
 
-pub type Session { game: Game, day: u32, skill: Skill, manners: Manners, has_left: Bool = false }
+pub type Session {
+  game: Game,
+  journey: Journey = :out,
+  day: u32,
+  skill: Skill,
+  manners: Manners,
+  has_left: Bool = false,
+}
 
 pub fn Session.new(day: u32, skill: Skill) -> Session {
   claim is_fresh_start(result.game, :you) and result.skill == skill
@@ -51,7 +59,7 @@ pub fn Session.opening(self) -> List<Text> {
     + " all three arrive wins."
   paragraphs([
     wrapped("A TURN AT THE ROPE: day {@day}, against a {@skill.name} rival"),
-    drawing.picture(@game),
+    drawing.picture(@game, @journey),
     wrapped(welcome),
     verbatim(how_to_move),
     spoken(manners.greeting),
@@ -94,7 +102,7 @@ pub fn Session.respond(edit self, line: Str) -> List<Text> uses nothing {
     :order(order) => @obey(order)
     :moves => choices(@game)
     :hint => wrapped(hint(@game))
-    :road => paragraphs([drawing.picture(@game), @prompt()])
+    :road => paragraphs([drawing.picture(@game, @journey), @prompt()])
     :help => paragraphs([verbatim(rules), verbatim(how_to_move)])
     :quit => @leave()
   }
@@ -130,8 +138,8 @@ fn Session.obey(edit self, order: Order) -> List<Text> {
     replies += 1
   }
 
-  closing = if @game.is_over() { ending(@game) } else { @prompt() }
-  paragraphs([drawing.picture(@game), news, closing])
+  closing = if @game.is_over() { ending(@game, @journey) } else { @prompt() }
+  paragraphs([drawing.picture(@game, @journey), news, closing])
 }
 
 fn Session.play(edit self, move: Move) -> List<Text> {
@@ -140,13 +148,14 @@ fn Session.play(edit self, move: Move) -> List<Text> {
   before = @game
   @game.play(move)
   proof moves_run_out(before, move)
-  var lines = wrapped(story.tell_move(before, move, @game))
+  var lines = wrapped(story.tell_move(before, move, @game, @journey))
   if @manners.remark(before, move, @game) is some(remark) { lines += spoken(remark) }
   lines
 }
 
-fn ending(game: Game) -> List<Text> {
-  wrapped(story.tell_ending(game)) + spoken(manners.last_word(game.leader()))
+fn ending(game: Game, journey: Journey) -> List<Text> {
+  wrapped(story.tell_ending(game, journey))
+    + spoken(manners.last_word(journey.leader(game), journey))
 }
 
 fn Session.prompt(self) -> List<Text> {

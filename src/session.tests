@@ -14,7 +14,7 @@ test "a whole game ends with a verdict, in lines that fit the screen" (day: u32,
   }
 
   expect lines.join(" ").count("All three chariots have arrived.") == 1
-  closing = ending(session.game)
+  closing = ending(session.game, session.journey)
   expect lines.last_items(closing.size) == closing
   expect lines.filter(line => line.char_count() >= 80 or line.contains("\n")) == []
 }
@@ -26,8 +26,23 @@ test "the verdict and his last word are both for whoever gave more pilgrims a tu
     (9, "900. Madhab Babu wins.", "I am mortified."),
   )
   game = played(everyone_at(5), [(8, :pull(:taladhwaja)), (his, :pull(:taladhwaja))])
-  told = ending(game).join(" ")
+  told = ending(game, :out).join(" ")
   expect told.contains("You gave 800 pilgrims a turn, and Madhab Babu gave {verdict}")
+  expect told.contains("Madhab Babu: \"{last_word}")
+}
+
+test "the festival goes to the higher total, whoever did better going home" {
+  (his, verdict, last_word) = each(
+    (7, "1,400. You win the festival!", "I apologize for having been so much in your way."),
+    (8, "1,500. You share the festival.", "Level! Then neither of us need apologize."),
+    (9, "1,600. Madhab Babu wins the festival.", "I am mortified. Come next year, and give me"),
+  )
+  first = played(everyone_at(3), [(9, :pull(:darpadalana)), (7, :pull(:darpadalana))])
+  second = played(everyone_at(3), [(6, :pull(:darpadalana)), (his, :pull(:darpadalana))])
+  (out, home) = each((first, second), (second, first))
+  told = ending(home, :home(out)).join(" ")
+  expect told.contains("Over both journeys you gave 1,500, and he gave {verdict}")
+  expect told.contains("is promised another chance next year.")
   expect told.contains("Madhab Babu: \"{last_word}")
 }
 
@@ -88,7 +103,7 @@ test "a move is answered by the new road, both stewards' news, his apology and t
   game = played(start, [(6, :pull(:taladhwaja)), (6, :pull(:taladhwaja))])
   var session = Session { ..Session.new(0, :gentle), game }
   lines = session.respond("walk 2000 to 6")
-  road = drawing.picture(session.game)
+  road = drawing.picture(session.game, :out)
   expect lines[1..][..road.size] == road
   expect lines[1 + road.size..] == [
     "",
@@ -145,7 +160,8 @@ test "all through a game, the prompt names exactly those who may pull" (day: u32
 test "each question gets its own answer, by any of its names" {
   var session = Session.new(1, :gentle)
   expect session.respond(each("moves", "m")) == choices(session.game)
-  expect session.answer(each("road", "r", "")).contains(drawing.picture(session.game).join(" "))
+  expect session.answer(each("road", "r", ""))
+    .contains(drawing.picture(session.game, :out).join(" "))
   expect session.answer(each("help", "?")).contains("On your move, walk one group")
   expect session.answer(each("quit", "q")).ends_with("use --day 1.") and session.is_over()
 }

@@ -1,4 +1,5 @@
-// Tells what a move did, or why it isn't allowed, and how the day ended.
+// Tells what a move did, or why it isn't allowed, and how a journey ended.
+import ./festival { Journey }
 import ./game { Game, Move, Refusal }
 import ./names { headcount }
 import ./pilgrims { Group, Steward, pace }
@@ -25,7 +26,7 @@ pub fn share(groups: [Group], steward: Steward) -> Int {
   groups.sum(group => if group.steward == steward { Int(group.hundreds) } else { 0 })
 }
 
-pub fn tell_move(before: Game, move: Move, after: Game) -> Text {
+pub fn tell_move(before: Game, move: Move, after: Game, journey: Journey) -> Text {
   group = before.groups[move.group]
   whose = if group.steward is :you { "Your" } else { "{names.rival}'s" }
   who = "{whose} {headcount(group.hundreds)} from {names.home_towns[move.group]}"
@@ -37,7 +38,7 @@ pub fn tell_move(before: Game, move: Move, after: Game) -> Text {
     }
     :pull(chariot) => {
       outcome = if haul_between(before, after) is some(haul) {
-        tell_haul(haul, after)
+        tell_haul(haul, after, journey)
       } else {
         "It needs {headcount(chariot.wheels - after.hands(chariot))} more."
       }
@@ -47,9 +48,10 @@ pub fn tell_move(before: Game, move: Move, after: Game) -> Text {
   }
 }
 
-fn tell_haul(haul: Haul, after: Game) -> Text {
+fn tell_haul(haul: Haul, after: Game, journey: Journey) -> Text {
+  (_, end) = names.road_ends(journey)
   rolls = if after.road.has_arrived(haul.chariot) {
-    "Conches sound, and it arrives at the Gundicha Temple!"
+    "Conches sound, and it arrives at the {end}!"
   } else {
     "Gongs ring, {haul.chariot.wheels} wheels turn, and it rolls to post {after.road.post(haul.chariot)}!"
   }
@@ -88,19 +90,28 @@ pub fn tell_refusal(group: Group, refusal: Refusal) -> Text {
   }
 }
 
-pub fn tell_ending(game: Game) -> Text {
-  verdict = match game.leader() {
-    some(:you) => "You win!"
-    some(:rival) => "{names.rival} wins."
-    none => "You share the day."
-  }
-
+pub fn tell_ending(game: Game, journey: Journey) -> Text {
   var text =
     "All three chariots have arrived. You gave {headcount(game.score(:you))} pilgrims a turn,"
-  text += " and {names.rival} gave {headcount(game.score(:rival))}. {verdict}"
+  text += " and {names.rival} gave {headcount(game.score(:rival))}."
+  if journey is :home(_) {
+    text += " Over both journeys you gave {headcount(journey.total(game, :you))},"
+    text += " and he gave {headcount(journey.total(game, :rival))}."
+  }
+
+  text += " {verdict(journey, journey.leader(game))}"
   if game.groups.any(group => group.is_waiting()) {
-    text += "\nEveryone who's still waiting is promised the first pull on the journey home."
+    text += "\nEveryone who's still waiting is promised another chance {names.next_time(journey)}."
   }
 
   text
+}
+
+table verdict(journey: Journey, winner: Steward?) -> Text {
+  :out     | some(:you)   => "You win!"
+  :out     | some(:rival) => "{names.rival} wins."
+  :out     | none         => "You share the day."
+  :home(_) | some(:you)   => "You win the festival!"
+  :home(_) | some(:rival) => "{names.rival} wins the festival."
+  :home(_) | none         => "You share the festival."
 }

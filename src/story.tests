@@ -3,7 +3,7 @@ import ./positions { both_at, everyone_at, move_of, played }
 
 fn told(game: Game, hundreds: Int, action: Action) -> Text {
   move = move_of(game, hundreds, action)
-  tell_move(game, move, game.after(move))
+  tell_move(game, move, game.after(move), :out)
 }
 
 expect told(everyone_at(9), 2, :walk(7)) == "Your 200 from Pipili walk from post 9 to post 7."
@@ -18,7 +18,7 @@ expect told(played(everyone_at(5), [(3, :pull(:taladhwaja))]), 4, :pull(:taladhw
 expect told(everyone_at(3), 12, :pull(:darpadalana))
   .contains("12 wheels turn, and it rolls to post 6!")
 
-expect tell_ending(everyone_at(0)).ends_with("promised the first pull on the journey home.")
+expect tell_ending(everyone_at(0), :out).ends_with("promised another chance on the journey home.")
 
 test "a haul says who pulled, and who was left behind" {
   start = both_at([5, 0, 0, 0, 0, 0, 0, 0, 0, 0, 5, 0, 6])
@@ -48,5 +48,12 @@ test "the ending names whoever gave more pilgrims a turn" {
   (his, verdict) =
     each((7, "700. You win!"), (8, "800. You share the day."), (9, "900. Madhab Babu wins."))
   game = played(everyone_at(5), [(8, :pull(:taladhwaja)), (his, :pull(:taladhwaja))])
-  expect tell_ending(game).contains("You gave 800 pilgrims a turn, and Madhab Babu gave {verdict}")
+  expect tell_ending(game, :out)
+    .contains("You gave 800 pilgrims a turn, and Madhab Babu gave {verdict}")
+}
+
+test "going home, a chariot arrives at the Lion Gate" {
+  game = played(both_at([0, 0, 0, 0, 0, 0, 0, 0, 0, 0, 0, 9, 5]), [(20, :pull(:taladhwaja))])
+  move = move_of(game, 15, :pull(:taladhwaja))
+  expect tell_move(game, move, game.after(move), :home(game)).contains("arrives at the Lion Gate!")
 }
