@@ -1,4 +1,6 @@
 // These tests run the real main on a simulated machine.
+import codec
+import sha256
 import server/scenarios { run_command }
 
 fn with_program(scene: fn()) { scenarios.run(main, autostart: false, scene) }
@@ -71,6 +73,36 @@ test "his replies and hints are the ones that he has always given" with scenario
   )
   with_program(() => {
     expect run_command(arguments, input: input).stdout.contains("{ending}\nMadhab Babu bows")
+  })
+}
+
+// Stands for every character of an output that's too long to write out.
+fn fingerprint(output: Str) -> Text { codec.hex(sha256.sha256(output)[..8]) }
+
+// Puts each of these on a line of its own. They're separated by semicolons or line breaks.
+fn one_per_line(entries: Str) -> Text { entries.replace("; ", "\n") + "\n" }
+
+test "the first journey leads to the offer, and the offer to the journey home" with scenarios {
+  typed = one_per_line("""
+    home; pull 1000 darpadalana; pull 900 taladhwaja; pull 800 nandighosha; pull 500 darpadalana
+    pull 1100 darpadalana; pull 300 nandighosha; walk 2000 to 6; pull 2000 nandighosha
+    pull 1200 nandighosha; hint; pull 800; road; HOME; home; pull 1000 darpadalana; hint; quit
+    """)
+  with_program(() => {
+    played = run_command("--day 58 --rival gentle", input: typed)
+    for passage in [
+      "\nThe chariots have to arrive first.\n",
+      "is promised another chance on the journey home.\n",
+      "lose properly.\"\n\n" + "Type 'home' for the journey home, or 'quit'.\n".repeat(3),
+      "\n\nTHE JOURNEY HOME: day 58, against a gentle rival\n\n",
+      " Both journeys: you 7,800, Madhab Babu 10,200\n",
+      "\n\nThe chariots have been turned. You change places, and he moves first.\n\n",
+      "\nThis is the journey home.\n",
+    ] {
+      expect played.stdout.contains(passage)
+    }
+
+    expect played.exit_code == 0 and fingerprint(played.stdout) == "6eded8994d9daa6c"
   })
 }
 

@@ -1,6 +1,6 @@
 // The Grand Road, and where the three chariots stand on it.
 
-// Posts are numbered from the Lion Gate, which is post 0, to the Gundicha Temple.
+// Posts are numbered from 0, at whichever end of the road the chariots set out from.
 pub const last_post = 12
 pub const metres_per_post = 250
 

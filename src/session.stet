@@ -1,4 +1,4 @@
-// One game as a conversation: it takes a line from the player, and returns the lines to print.
+// A festival as a conversation: it takes a line from the player, and returns the lines to print.
 import unicode/wrapping
 import ./commands { Order }
 import ./drawing
@@ -22,9 +22,9 @@ const rules = """
 
   ROPES lie along the two posts ahead of a chariot. A group that takes one holds
   on until the chariot has the hands it needs, from either side. Then it rolls
-  four posts, or as far as the temple, and takes its ropes with it. Everyone who
-  pulled retires and counts, however many more than enough there were. Where two
-  chariots' ropes meet, say which: pull 800 nandighosha (or: p 800 n).
+  four posts, or as far as the road's end, and takes its ropes with it. Everyone
+  who pulled retires and counts, however many more than enough there were. Where
+  two chariots' ropes meet, say which: pull 800 nandighosha (or: p 800 n).
 
   WALKS are up to 3 posts for 200 to 500 pilgrims, 2 posts for 600 to 1,000, and
   1 post for larger crowds. A group walks either way, but only toward a rope, and
@@ -34,7 +34,14 @@ const rules = """
   CUNNING: a crowd needs one move to reach a rope and another to take it. In
   between, a small party can finish the haul. Or wait where the ropes will be
   next, and let your rival's crowds bring them to you.
+
+  THE FESTIVAL is two journeys. Once the chariots have arrived, type 'home' for
+  the second. All groups wait afresh, you change places with your rival, and he
+  moves first. The higher total over both journeys wins the festival. To play it
+  over several sittings, start the program with --keep FILE.
   """
+
+const offer = "Type 'home' for the journey home, or 'quit'."
 
 pub type Session {
   game: Game,
@@ -51,14 +58,21 @@ pub fn Session.new(day: u32, skill: Skill) -> Session {
   Session { game: setup.deal(day), day, skill, manners: Manners.new(day) }
 }
 
-pub fn Session.is_over(self) -> Bool { @has_left or @game.is_over() }
+pub fn Session.is_over(self) -> Bool { @has_left or (@game.is_over() and @journey is :home(_)) }
+
+fn Session.is_between_journeys(self) -> Bool { @game.is_over() and @journey is :out }
+
+fn Session.title(self) -> List<Text> {
+  name = if @journey is :out { "A TURN AT THE ROPE" } else { "THE JOURNEY HOME" }
+  wrapped("{name}: day {@day}, against a {@skill.name} rival")
+}
 
 pub fn Session.opening(self) -> List<Text> {
   welcome = "You and {names.rival} are rival stewards. A chariot rolls once it has enough hands,"
     + " from either side, and takes its ropes with it. Whoever has given more pilgrims a turn when"
     + " all three arrive wins."
   paragraphs([
-    wrapped("A TURN AT THE ROPE: day {@day}, against a {@skill.name} rival"),
+    @title(),
     drawing.picture(@game, @journey),
     wrapped(welcome),
     verbatim(how_to_move),
@@ -71,19 +85,31 @@ pub fn Session.opening(self) -> List<Text> {
 pub fn Session.respond(edit self, line: Str) -> List<Text> uses nothing {
   // The rival always finishes moving, so the player is never asked to move out of turn.
   claim if (old @game).turn is :you { @game.turn is :you or @game.is_over() }
-  claim @skill == old @skill
+  claim @skill == old @skill and @day == old @day
 
-  // Every order that names a move is put to the rules. Mistakes, refusals and questions cost no
-  // move.
+  // Until the chariots arrive, every order that names a move is put to the rules. Mistakes,
+  // refusals and questions cost no move.
   claim commands.parse(line) called
-  claim after commands.parse(_) returned :order(order) { Order.as_move(order, old @game) called }
+  claim after commands.parse(_) returned :order(order) {
+    (old self).is_between_journeys() or Order.as_move(order, old @game) called
+  }
+
   claim after Order.as_move(_, _) returned move { Game.play(_, move) called }
   claim if @game != old @game {
-    commands.parse(line) returned :order(_) and Game.play returned _
+    (commands.parse(line) returned :order(_) and Game.play returned _) or @journey != old @journey
+  }
+
+  // The journey home starts exactly when the offer is taken, and the first journey's result stands.
+  claim if (old @game).is_over() and old @journey is :out and commands.parse(line) returned :home {
+    @journey == :home(old @game)
+  } else {
+    @journey == old @journey
   }
 
   // A move that has been played isn't taken back.
-  claim if Game.play returned _ { most_moves_left(@game) < most_moves_left(old @game) }
+  claim if Game.play returned _ and @journey == old @journey {
+    most_moves_left(@game) < most_moves_left(old @game)
+  }
 
   // The player's move is the one that they ordered, and the rival's is what his search has just
   // found, looking as far ahead as his skill allows.
@@ -95,11 +121,17 @@ pub fn Session.respond(edit self, line: Str) -> List<Text> uses nothing {
 
   // There's no other way to a new position.
   claim never uses Game.after except [Game.play, search.best_move]
-  claim never uses Game.new
+  claim never uses Game.new except [Session.go_home]
+  claim before Session.go_home(_) { commands.parse(line) returned :home }
 
-  command = commands.parse(line) catch mistake { return wrapped(mistake.message) }
+  command = commands.parse(line) catch mistake {
+    return wrapped(if @is_between_journeys() { offer } else { mistake.message })
+  }
+
   match command {
+    :order(_) | :moves | :hint if @is_between_journeys() => wrapped(offer)
     :order(order) => @obey(order)
+    :home => @go_home()
     :moves => choices(@game)
     :hint => wrapped(hint(@game))
     :road => paragraphs([drawing.picture(@game, @journey), @prompt()])
@@ -125,9 +157,33 @@ fn Session.obey(edit self, order: Order) -> List<Text> {
     return wrapped(story.tell_refusal(@game.groups[move.group], refusal))
   }
 
-  var replies = 0
+  news += @let_him_move()
+  paragraphs([drawing.picture(@game, @journey), news, @closing()])
+}
+
+fn Session.go_home(edit self) -> List<Text> {
+  // He's the first to move, on this day's road with the places changed.
+  claim before Session.let_him_move(session) {
+    last setup.deal(old @day) returned start and session.game == start.with_places_changed()
+  }
+
+  if @journey is :home(_) { return wrapped("This is the journey home.") }
+  if not @game.is_over() { return wrapped("The chariots have to arrive first.") }
+
+  @journey = :home(@game)
+  @game = setup.deal(@day).with_places_changed()
+  var news = wrapped("The chariots have been turned. You change places, and he moves first.")
+  news += @let_him_move()
+  paragraphs([@title(), drawing.picture(@game, @journey), news, @closing()])
+}
+
+fn Session.let_him_move(edit self) -> List<Text> {
+  claim @game.turn is :you or @game.is_over()
+  claim most_moves_left(@game) <= most_moves_left(old @game)
+
+  var news = List<Text>(), replies = 0
   while @game.turn is :rival and search.best_move(@game, @skill.depth) is some(reply) {
-    invariant 0 <= most_moves_left(@game) < most_moves_left(old @game)
+    invariant 0 <= most_moves_left(@game) <= most_moves_left(old @game)
     decreases most_moves_left(@game)
 
     if replies == 1 {
@@ -138,8 +194,7 @@ fn Session.obey(edit self, order: Order) -> List<Text> {
     replies += 1
   }
 
-  closing = if @game.is_over() { ending(@game, @journey) } else { @prompt() }
-  paragraphs([drawing.picture(@game, @journey), news, closing])
+  news
 }
 
 fn Session.play(edit self, move: Move) -> List<Text> {
@@ -153,12 +208,22 @@ fn Session.play(edit self, move: Move) -> List<Text> {
   lines
 }
 
+// What follows the news: the prompt, or else the journey's ending and any offer of another.
+fn Session.closing(self) -> List<Text> {
+  if not @game.is_over() { return @prompt() }
+
+  lines = ending(@game, @journey)
+  if @is_between_journeys() { lines + paragraphs([@prompt()]) } else { lines }
+}
+
 fn ending(game: Game, journey: Journey) -> List<Text> {
   wrapped(story.tell_ending(game, journey))
     + spoken(manners.last_word(journey.leader(game), journey))
 }
 
 fn Session.prompt(self) -> List<Text> {
+  if @is_between_journeys() { return wrapped(offer) }
+
   var sizes = List<Text>()
   for move in @game.legal_moves() {
     if move.action is :pull(_) {

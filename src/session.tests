@@ -3,19 +3,39 @@ import ./positions { both_at, everyone_at, played }
 
 fn Session.answer(edit self, line: Str) -> Text { @respond(line).join(" ") }
 
-test "a whole game ends with a verdict, in lines that fit the screen" (day: u32, seed: u32) {
-  var session = Session.new(day, :gentle), rng = random.new(seed)
-  var lines = session.opening() + session.respond("help")
-  while not session.is_over() {
-    expect session.game.turn is :you
-    move = rng.choice(session.game.legal_moves()) else panic("there's no move")
-    lines += session.respond("moves")
-    lines += session.respond(commands.spelling(session.game, move))
+// Plays the rest of this journey at random.
+fn Session.play_out(edit self, edit rng: random.Rng) -> List<Text> {
+  var lines = List<Text>()
+  while not @game.is_over() {
+    expect @game.turn is :you and not @is_over()
+    move = rng.choice(@game.legal_moves()) else panic("there's no move")
+    lines += @respond("moves")
+    lines += @respond(commands.spelling(@game, move))
   }
 
+  lines
+}
+
+fn at_the_offer(day: u32) -> Session {
+  var session = Session.new(day, :gentle), rng = random.new(day)
+  _ = session.play_out(edit rng)
+  session
+}
+
+test "each journey ends with a verdict, in lines that fit the screen" (day: u32, seed: u32) {
+  var session = Session.new(day, :gentle), rng = random.new(seed)
+  var lines = session.opening() + session.respond("help")
+  lines += session.play_out(edit rng)
+  first = session.game
   expect lines.join(" ").count("All three chariots have arrived.") == 1
-  closing = ending(session.game, session.journey)
-  expect lines.last_items(closing.size) == closing
+  halfway = ending(first, :out) + ["", "Type 'home' for the journey home, or 'quit'."]
+  expect lines.last_items(halfway.size) == halfway and not session.is_over()
+
+  lines += session.respond("home")
+  lines += session.play_out(edit rng)
+  expect lines.join(" ").count("All three chariots have arrived.") == 2
+  closing = ending(session.game, :home(first))
+  expect lines.last_items(closing.size) == closing and session.is_over()
   expect lines.filter(line => line.char_count() >= 80 or line.contains("\n")) == []
 }
 
@@ -166,6 +186,51 @@ test "each question gets its own answer, by any of its names" {
   expect session.answer(each("quit", "q")).ends_with("use --day 1.") and session.is_over()
 }
 
+test "at the offer, only help, road, quit and home get any other answer" {
+  waiting = at_the_offer(1)
+  var session = copy waiting, playing = Session.new(1, :gentle)
+  for line in ["moves", "m", "hint", "pull 800", "w 200 5", "w 250 5", "dance", "home now"] {
+    expect session.respond(line) == [offer]
+  }
+
+  for line in ["road", "r", ""] {
+    expect session.respond(line) == paragraphs([drawing.picture(session.game, :out), [offer]])
+  }
+
+  for line in ["help", "?"] { expect session.respond(line) == playing.respond("help") }
+  expect session == waiting
+  expect session.respond(each("quit", "q")) == playing.respond("quit") and session.is_over()
+}
+
+test "the journey home can't be started early, or twice" {
+  var early = Session.new(1, :gentle), late = at_the_offer(1)
+  expect early.answer("home") == "The chariots have to arrive first."
+  expect early == Session.new(1, :gentle)
+
+  _ = late.respond("home")
+  started = late
+  expect late.answer("home") == "This is the journey home." and late == started
+}
+
+test "going home, he moves first from your places, and remembers what he has said" {
+  day = u32(each(0..8))
+  var session = at_the_offer(day)
+  var remembered = copy session.manners
+  _ = session.respond("home")
+
+  start = setup.deal(day).with_places_changed()
+  move = search.best_move(start, 2) else panic("there's no move")
+  _ = remembered.remark(start, move, start.after(move))
+  expect session.game == start.after(move) and session.manners == remembered
+}
+
+test "help suits both journeys" {
+  var session = Session.new(1, :gentle)
+  help = session.answer("help")
+  expect help.contains("as far as the road's end") and not help.contains("temple")
+  expect help.contains("The higher total over both journeys wins the festival.")
+}
+
 test "looking and asking aren't moves" {
   var session = Session.new(1, :gentle)
   expect not session.respond(each("moves", "hint", "road", "help", "")).is_empty()
@@ -212,7 +277,7 @@ test "once all your pilgrims have had a rope, he brings the chariots home" {
     (game, last) = down_to_your_last_group(u32(day)) else continue
     var session = Session { ..Session.new(0, :gentle), game }
     told = session.answer(commands.spelling(game, last))
-    expect session.is_over() and told.contains("You gave 11,200 pilgrims a turn")
+    expect session.game.is_over() and told.contains("You gave 11,200 pilgrims a turn")
 
     // It's said once, however many moves he goes on to make.
     replies = told.count("Madhab Babu's ")
