@@ -140,10 +140,18 @@ fn only_rope_for(game: Game, group: GroupId) -> Chariot {
 // What the player would type to make this move.
 pub fn spelling(game: Game, move: Move) -> Text {
   group = game.groups[move.group]
-  size = 100 * group.hundreds
+  if move.action is :pull(_) and game.road.ropes_at(group.post).size == 1 {
+    return "pull {100 * group.hundreds}"
+  }
+
+  full_spelling(game, move)
+}
+
+// This names the chariot even where there's only one to pull.
+pub fn full_spelling(game: Game, move: Move) -> Text {
+  size = 100 * game.groups[move.group].hundreds
   match move.action {
     :walk(post) => "walk {size} to {post}"
-    :pull(_) if game.road.ropes_at(group.post).size == 1 => "pull {size}"
     :pull(chariot) => "pull {size} {chariot.name}"
   }
 }

@@ -31,7 +31,9 @@ test "every legal move can be typed" (yours: [Post; 13], his: [Post; 13], seed: 
   var game = Game.new(yours, his), rng = random.new(seed)
   while rng.choice(game.legal_moves()) is some(move) {
     if game.turn is :you {
-      expect parse(spelling(game, move)) is :order(order) and order.as_move(game) == move
+      for line in [spelling(game, move), full_spelling(game, move)] {
+        expect parse(line) is :order(order) and order.as_move(game) == move
+      }
     }
 
     game.play(move)

@@ -46,10 +46,13 @@ const offer = "Type 'home' for the journey home, or 'quit'."
 pub type Session {
   game: Game,
   journey: Journey = :out,
-  day: u32,
-  skill: Skill,
+  pub readonly day: u32,
+  pub readonly skill: Skill,
   manners: Manners,
   has_left: Bool = false,
+
+  // The player's moves so far and any `home`, each as a line that would play it again.
+  pub readonly entries: List<Text> = [],
 }
 
 pub fn Session.new(day: u32, skill: Skill) -> Session {
@@ -119,6 +122,17 @@ pub fn Session.respond(edit self, line: Str) -> List<Text> uses nothing {
         and last search.best_move(position, (old @skill).depth) returned some(move))
   }
 
+  // A line either adds one entry, or changes nothing that a later sitting would need.
+  claim if @journey != old @journey {
+    @entries == old @entries + ["home"]
+  } else if Game.play returned _ {
+    any Game.play(position, move) returned _ {
+      position == old @game and @entries == old @entries + [commands.full_spelling(position, move)]
+    }
+  } else {
+    self == Session { ..old self, has_left: @has_left }
+  }
+
   // There's no other way to a new position.
   claim never uses Game.after except [Game.play, search.best_move]
   claim never uses Game.new except [Session.go_home]
@@ -153,10 +167,12 @@ fn Session.obey(edit self, order: Order) -> List<Text> {
   claim if Game.play returned _ { most_moves_left(@game) < most_moves_left(old @game) }
 
   move = order.as_move(@game) catch mistake { return wrapped(mistake.message) }
+  entry = commands.full_spelling(@game, move)
   var news = @play(move) catch refusal {
     return wrapped(story.tell_refusal(@game.groups[move.group], refusal))
   }
 
+  @entries.push(entry)
   news += @let_him_move()
   paragraphs([drawing.picture(@game, @journey), news, @closing()])
 }
@@ -170,6 +186,7 @@ fn Session.go_home(edit self) -> List<Text> {
   if @journey is :home(_) { return wrapped("This is the journey home.") }
   if not @game.is_over() { return wrapped("The chariots have to arrive first.") }
 
+  @entries.push("home")
   @journey = :home(@game)
   @game = setup.deal(@day).with_places_changed()
   var news = wrapped("The chariots have been turned. You change places, and he moves first.")

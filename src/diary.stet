@@ -1,0 +1,39 @@
+// A festival in writing: a heading with its day and rival, and then a line for each of the player's
+// moves. Nothing else is left to luck, so playing those lines again brings back all the rest.
+import ./search { Skill }
+import ./session { Session }
+
+pub type Flaw = bad_heading | not_allowed(line_number: Int)
+
+pub fn Flaw.message(self) -> Text {
+  match self {
+    :bad_heading => "line 1 should give the day and the rival, as in 'day 12 gentle'"
+    :not_allowed(line_number) => "line {line_number} isn't a move or 'home' that's allowed there"
+  }
+}
+
+pub fn heading(session: Session) -> Text { "day {session.day} {session.skill.name}" }
+
+// Each line goes the same way as one that's typed.
+pub fn replay(text: Str) -> Session uses nothing {
+  // No line is skipped.
+  claim if succeeds { result.entries.size == text.lines().size - 1 }
+
+  lines = text.lines()
+  first = lines.first() else fail Flaw.bad_heading
+  var session = from_heading(first) else fail Flaw.bad_heading
+  for index, line in lines[1..] {
+    invariant session.entries.size == index
+
+    if not session.is_over() { _ = session.respond(line) }
+    if session.entries.size == index { fail Flaw.not_allowed(index + 2) }
+  }
+
+  session
+}
+
+fn from_heading(line: Str) -> Session? {
+  plain = line.lower_ascii()
+  ["day", digits, rival] = plain.words().list() else return none
+  Session.new(try u32.of(try digits.parse_digits(10)), try Skill.from_name(rival))
+}
