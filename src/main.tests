@@ -1,7 +1,9 @@
 // These tests run the real main on a simulated machine.
 import codec
 import sha256
-import server/scenarios { run_command }
+import server/scenarios {
+  CommandResult, main_host, read_file, read_file_bytes, run_command, write_file,
+}
 
 fn with_program(scene: fn()) { scenarios.run(main, autostart: false, scene) }
 
@@ -119,8 +121,169 @@ test "the picture in README.md is what the program prints" with scenarios {
 
 test "a wrong option is refused" with scenarios {
   with_program(() => {
-    for arguments in ["--day -1", "--day 4294967296", "--day soon", "--rival rude", "extra"] {
+    for arguments in [
+      "--day -1", "--day 4294967296", "--day soon", "--rival rude", "--keep", "extra",
+    ] {
       expect run_command(arguments).exit_code == 2
     }
+  })
+}
+
+const two_moves = "day 12 gentle\npull 800 taladhwaja\nwalk 2000 to 10\n"
+const farewell = "Madhab Babu bows, and will keep your place. To go on, use --keep puri.txt.\n"
+
+test "a festival is kept, and goes on in a later sitting" with scenarios {
+  with_program(() => {
+    first = run_command(
+      "--day 12 --rival gentle --keep puri.txt",
+      input: "p 800\nw 2000 13\nw 2,000 10\nq\n",
+    )
+    expect first.exit_code == 0 and first.stdout.ends_with(farewell)
+    expect fingerprint(first.stdout) == "32cdedf94d7ce821"
+    expect read_file("puri.txt") == two_moves
+
+    second = run_command("--keep puri.txt", input: "walk 1100 to 8\n")
+    expect second.stdout.starts_with("\nA TURN AT THE ROPE: day 12, against a gentle rival\n")
+    expect second.stdout.contains("from Balasore") and not second.stdout.contains("from Cuttack")
+    expect second.exit_code == 0 and fingerprint(second.stdout) == "ce9d107f192bd26c"
+    expect read_file("puri.txt") == two_moves + "walk 1100 to 8\n"
+  })
+}
+
+test "the file is made as the festival starts, with its random day and default rival"
+    with scenarios {
+  with_program(() => {
+    day = run_command("--keep puri.txt").stdout.cut(',').0.cut_last(' ').1 else panic("no day")
+    expect read_file("puri.txt") == "day {day} shrewd\n"
+  })
+}
+
+test "without --keep, nothing is saved" with scenarios {
+  with_program(() => {
+    expect run_command("--day 12 --rival gentle", input: "p 800\n").exit_code == 0
+    expect main_host().edit_disk(disk => disk.files.is_empty())
+  })
+}
+
+const won_festival = """
+  day 57 gentle; pull 1000 darpadalana; pull 1100 darpadalana; pull 900 nandighosha
+  pull 600 taladhwaja; pull 1500 taladhwaja; pull 500 nandighosha; pull 300 darpadalana
+  walk 2000 to 10; pull 2000 nandighosha; home; pull 1000 darpadalana; pull 900 taladhwaja
+  pull 800 nandighosha; pull 700 darpadalana; pull 1500 darpadalana; pull 400 nandighosha
+  pull 200 nandighosha; walk 600 to 5; pull 1100 nandighosha
+  """
+
+const lost_festival = """
+  day 18 gentle; pull 1000 nandighosha; pull 800 taladhwaja; pull 1200 taladhwaja
+  pull 700 nandighosha; pull 600 darpadalana; pull 1100 darpadalana; pull 200 nandighosha
+  walk 1500 to 9; pull 1500 nandighosha; home; pull 1000 taladhwaja; pull 900 darpadalana
+  pull 800 taladhwaja; pull 2000 taladhwaja; walk 1100 to 9; pull 1100 nandighosha; walk 700 to 3
+  pull 700 darpadalana
+  """
+
+const shared_festival = """
+  day 12 shrewd; pull 1000 nandighosha; pull 800 taladhwaja; walk 2000 to 10; pull 900 darpadalana
+  pull 2000 taladhwaja; pull 600 nandighosha; pull 500 darpadalana; walk 1500 to 11; walk 300 to 5
+  walk 1500 to 10; pull 1500 nandighosha; walk 1100 to 8; walk 1200 to 11; walk 1200 to 10
+  pull 1100 darpadalana; walk 1200 to 11; home; pull 900 taladhwaja; pull 1200 taladhwaja
+  pull 1000 darpadalana; pull 600 nandighosha; pull 800 nandighosha; pull 400 darpadalana
+  walk 2000 to 11; walk 300 to 5; walk 2000 to 10; pull 300 nandighosha; pull 2000 nandighosha
+  walk 1500 to 11; walk 500 to 4; walk 500 to 7; pull 1100 darpadalana; pull 1500 darpadalana
+  """
+
+test "a kept festival is won, lost or shared on the totals, and then the program exits"
+    with scenarios {
+  set_time_limit(120s)
+  (entries, options, typed, verdict, whole) = each(
+    (
+      won_festival,
+      "",
+      "walk 1200 to 10\npull 1200 nandighosha\n",
+      "you gave 15,700, and he gave 15,300. You\nwin the festival!\n",
+      "e56c75e20f3a68e8",
+    ),
+    (
+      lost_festival,
+      "--day 18",
+      "pull 1200 darpadalana\n",
+      "you gave 14,800, and he gave 15,800. Madhab\nBabu wins the festival.\n",
+      "8ee21847eb9bf833",
+    ),
+    (
+      shared_festival,
+      "",
+      "",
+      "you gave 18,200, and he gave 18,200. You\nshare the festival.\n",
+      "1f3233b66ae4bb9e",
+    ),
+  )
+  with_program(() => {
+    write_file("puri.txt", one_per_line(entries))
+    played = run_command("--keep puri.txt {options}", input: typed)
+    expect played.stdout.contains(verdict) and not played.stdout.contains("bows")
+    expect played.exit_code == 0 and fingerprint(played.stdout) == whole
+    expect read_file("puri.txt") == one_per_line(entries) + typed
+  })
+}
+
+test "a sitting that begins at the offer shows the ending, and saves only the first 'home'"
+    with scenarios {
+  entries = one_per_line(won_festival)
+  (out, _) = entries.cut_text("home\n")
+  with_program(() => {
+    write_file("puri.txt", out)
+    played = run_command("--keep puri.txt", input: "p 800\nHome\nhome\n")
+    expect played.stdout.contains(
+      "chariot rolls\n\nAll three chariots have arrived. You gave 7,900"
+    )
+    expect played.stdout.contains("khaja.\"\n\nType 'home' for the journey home, or 'quit'.\nType")
+    expect played.stdout.ends_with("This is the journey home.\n{farewell}")
+    expect read_file("puri.txt") == "{out}home\n"
+  })
+}
+
+test "a save keeps an edited file's lines, and starts a new one" with scenarios {
+  with_program(() => {
+    write_file("puri.txt", "day 12 gentle\r\nP 800")
+    expect run_command("--keep puri.txt --day 12 --rival gentle", input: "w 2000 10\n").exit_code
+      == 0
+    expect read_file("puri.txt") == "day 12 gentle\r\nP 800\nwalk 2000 to 10\n"
+  })
+}
+
+fn refusal(problem: Str) -> CommandResult {
+  CommandResult { exit_code: 2, stderr: "rope: can't use {problem}\n" }
+}
+
+test "a file that's flawed, or disagrees with an option, is refused and left as it was"
+    with scenarios {
+  bad_move = "line 3 isn't a move or 'home' that's allowed there"
+  bad_heading = "line 1 should give the day and the rival, as in 'day 12 gentle'"
+  (contents, options, problem) = each(
+    (concat([two_moves]), "--rival shrewd", "it's for --rival gentle"),
+    (concat([two_moves]), "--day 13", "it's for --day 12"),
+    (
+      concat(["day 12 gentle\npull 800 taladhwaja\nwalk 2000 to 7\nwalk 1100 to 8\n"]),
+      "",
+      bad_move,
+    ),
+    (concat(["day 12 gentle\np 800\nw 2000 10", [0xff]]), "", bad_move),
+    (concat(["day 12\np 800\n"]), "", bad_heading),
+    (concat([""]), "--day 12", bad_heading),
+  )
+  with_program(() => {
+    write_file("puri.txt", contents)
+    expect run_command("--keep puri.txt {options}", input: "walk 1100 to 8\n")
+      == refusal("puri.txt: {problem}")
+    expect read_file_bytes("puri.txt") == contents
+  })
+}
+
+test "so is one that can't be read or made" with scenarios {
+  with_program(() => {
+    write_file("folder/other.txt", "")
+    expect run_command("--keep folder") == refusal("folder: it's a folder")
+    expect run_command("--keep nowhere/puri.txt")
+      == refusal("nowhere/puri.txt: no such file or folder")
   })
 }

@@ -50,6 +50,7 @@ pub type Session {
   pub readonly skill: Skill,
   manners: Manners,
   has_left: Bool = false,
+  file_name: Text? = none,
 
   // The player's moves so far and any `home`, each as a line that would play it again.
   pub readonly entries: List<Text> = [],
@@ -60,6 +61,9 @@ pub fn Session.new(day: u32, skill: Skill) -> Session {
 
   Session { game: setup.deal(day), day, skill, manners: Manners.new(day) }
 }
+
+// The same session, except that leaving it says how to go on from this file.
+pub fn Session.kept_as(self, file_name: Str) -> Session { Session { ..self, file_name } }
 
 pub fn Session.is_over(self) -> Bool { @has_left or (@game.is_over() and @journey is :home(_)) }
 
@@ -82,6 +86,11 @@ pub fn Session.opening(self) -> List<Text> {
     spoken(manners.greeting),
     @prompt(),
   ])
+}
+
+// How a later sitting begins.
+pub fn Session.reopening(self) -> List<Text> {
+  paragraphs([@title(), drawing.picture(@game, @journey), @closing()])
 }
 
 // It uses no port, so nothing after setup can depend on luck or on the clock.
@@ -156,6 +165,13 @@ pub fn Session.respond(edit self, line: Str) -> List<Text> uses nothing {
 
 pub fn Session.leave(edit self) -> List<Text> {
   @has_left = true
+  if @file_name is some(name) {
+    // The name isn't wrapped as other words are, since that could change the spaces in it.
+    farewell = "{names.rival} bows, and will keep your place. To go on, use --keep"
+    whole = "{farewell} {name}."
+    return if whole.char_count() <= drawing.page_width { [whole] } else { [farewell, "{name}."] }
+  }
+
   wrapped(
     "{names.rival} bows, and will see the chariots home. To play this road again, use --day {@day}."
   )

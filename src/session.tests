@@ -224,6 +224,13 @@ test "going home, he moves first from your places, and remembers what he has sai
   expect session.game == start.after(move) and session.manners == remembered
 }
 
+test "leaving gives the file's name exactly, on a line of its own if it's long" {
+  farewell = "Madhab Babu bows, and will keep your place. To go on, use --keep"
+  (name, gap) = each(("a  b", " "), ("festivals.txt", " "), ("our  festivals", "\n"))
+  var session = Session.new(1, :gentle).kept_as(name)
+  expect session.leave().join("\n") == "{farewell}{gap}{name}."
+}
+
 test "help suits both journeys" {
   var session = Session.new(1, :gentle)
   help = session.answer("help")
