@@ -1,5 +1,5 @@
 #!/bin/sh
-# Plays whole games against the built program through pipes, a line at a time, by taking every hint.
+# Plays whole festivals against the built program through pipes, a line at a time, taking every hint.
 set -eu
 
 play() {
@@ -10,6 +10,7 @@ play() {
       printf '%s\n' "$line"
       case $line in
         'Your move.'*) echo hint | tee -a moves >&3 ;;
+        "Type 'home'"*) echo home | tee -a moves >&3 ;;
         *'In your place, I should '*)
           move=${line#*I should }
           echo "${move%.*}" | tee -a moves >&3 ;;
@@ -22,16 +23,17 @@ play() {
 for rival in gentle shrewd masterly; do
   : > moves
   play --day 4294967295 --rival $rival > played
-  grep -q '^All three chariots have arrived' played
+  test "$(grep -c '^All three chariots have arrived' played)" -eq 2
   grep -qx 'exit 0' played
 
   # The same day and the same moves give the same game, word for word.
   { "$PROGRAM" --day 4294967295 --rival $rival < moves; echo "exit $?"; } | cmp - played
   grep -v '^A TURN AT THE ROPE' played | cksum >> games
-  grep -e "^Madhab Babu's " -e 'In your place' played | cksum >> choices
+  sed "/^Type 'home'/q" played | grep -e "^Madhab Babu's " -e 'In your place' | cksum >> choices
 done
 
-# His replies and hints are the ones that he has always given. Only new wording may change these.
+# On the first journey, his replies and hints are the ones that he has always given. Only new wording
+# may change these.
 cmp choices <<'END'
 1468016391 2252
 4272186864 2908
