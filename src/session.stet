@@ -134,10 +134,8 @@ pub fn Session.respond(edit self, line: Str) -> List<Text> uses nothing {
   // A line either adds one entry, or changes nothing that a later sitting would need.
   claim if @journey != old @journey {
     @entries == old @entries + ["home"]
-  } else if Game.play returned _ {
-    any Game.play(position, move) returned _ {
-      position == old @game and @entries == old @entries + [commands.full_spelling(position, move)]
-    }
+  } else if @game != old @game {
+    any commands.full_spelling(_, _) returned entry { @entries == old @entries + [entry] }
   } else {
     self == Session { ..old self, has_left: @has_left }
   }
@@ -181,6 +179,15 @@ pub fn Session.leave(edit self) -> List<Text> {
 fn Session.obey(edit self, order: Order) -> List<Text> {
   claim if (old @game).turn is :you { @game.turn is :you or @game.is_over() }
   claim if Game.play returned _ { most_moves_left(@game) < most_moves_left(old @game) }
+  claim Game.play returned _ or self == old self
+
+  // The entry is the move that was ordered, spelled in full.
+  claim not Game.play returned _
+    or any commands.full_spelling(_, _) returned entry { @entries == old @entries + [entry] }
+
+  claim before commands.full_spelling(position, move) {
+    position == old @game and Order.as_move(_, position) returned move
+  }
 
   move = order.as_move(@game) catch mistake { return wrapped(mistake.message) }
   entry = commands.full_spelling(@game, move)
