@@ -1,5 +1,5 @@
 // The rules. A Game can only be set up by `Game.new`, and only changed by a legal move.
-part arrival, legality, promises, turns
+part arrival, legality, mirror, promises, turns
 
 import ./pilgrims { Group, Steward, group_count, group_sizes, groups_each, pace }
 import ./road { Chariot, Post, Road, last_post }
