@@ -41,6 +41,7 @@ pub proof fn playing_as_the_other_did_shares_the_festival(start: Game, moves: [M
     and home.is_over()
     and Journey.home(out).leader(home) is none
 
+  // The two journeys begin as mirrors of each other, and each copied move keeps them so.
   changing_places_makes_a_mirror(start)
   a_whole_game_can_be_copied(start, start.with_places_changed(), moves)
   if after_copying(start.with_places_changed(), moves) is some(home) {

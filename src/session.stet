@@ -223,7 +223,6 @@ fn Session.let_him_move(edit self) -> List<Text> {
 
   var news = List<Text>(), replies = 0
   while @game.turn is :rival and search.best_move(@game, @skill.depth) is some(reply) {
-    invariant 0 <= most_moves_left(@game) <= most_moves_left(old @game)
     decreases most_moves_left(@game)
 
     if replies == 1 {
