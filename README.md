@@ -1,15 +1,16 @@
 # A Turn at the Rope
 
 A game for the terminal. You and Madhab Babu, the computer, are rival stewards at Puri's chariot
-festival, each with 11,200 pilgrims hoping to pull. Whoever has given more of them a turn when all
-three chariots arrive wins. He searches ahead, and is very sorry about it.
+festival, each with 11,200 pilgrims hoping to pull. The three chariots go out to the temple and home
+again, and whoever gives more pilgrims a turn wins. He searches ahead, and is very sorry about it.
 
     stet build
     tmp/main                            # a new road each time
     tmp/main --day 12 --rival gentle    # the same day always has the same road
+    tmp/main --keep puri.txt            # stop when you like, and go on later
 
 The rival is `gentle`, `shrewd` (the default) or `masterly`, and looks 2, 4 or 6 moves ahead, counting
-a skipped turn as a move. A game takes about sixteen moves each. The program reads and prints whole
+a skipped turn as a move. A journey takes about sixteen moves each. The program reads and prints whole
 lines, and needs 80 columns and a font with Braille dots, which are the crowds. This is
 `tmp/main --day 12`, after `pull 800`:
 
@@ -43,7 +44,8 @@ lines, and needs 80 columns and a font with Braille dots, which are the crowds. 
 ```
 
 ## How to play
-You have thirteen groups, each named by its size, as `1100` or `1,100`, and you move first.
+You have thirteen groups, each named by its size, as `1100` or `1,100`, and you move first on the
+way out.
 
 | Type | To |
 |-|-|
@@ -51,10 +53,11 @@ You have thirteen groups, each named by its size, as `1100` or `1,100`, and you 
 | `pull 800`, or `p 800` | hand them a rope. Where two chariots' ropes lie, say which: `pull 800 t` |
 | `moves`, `hint` | list your moves, or ask him for one |
 | `road`, `help`, `quit` | see the road or the rules again, or leave |
+| `home` | start the journey home, once the chariots have arrived |
 
 - **Ropes** lie along the two posts ahead of a chariot. A group that takes one holds on until the
   chariot has a hundred pilgrims for each of its wheels, from either side. Then it rolls four posts,
-  or as far as the temple, and everyone who pulled retires and counts, however many there were.
+  or as far as the road's end, and everyone who pulled retires and counts, however many there were.
 - **Walks** are up to three posts for 200 to 500 pilgrims, two for 600 to 1,000, and one for larger
   crowds. A group walks either way, but only toward a rope and never past the last one. It can't
   turn round until some chariot has rolled.
@@ -64,10 +67,31 @@ There are only eight hauls, and a crowd needs one move to reach a rope and anoth
 finish a haul with a small party just as his 2,000 get there, or wait where the ropes will be next,
 and let his crowds bring them to you.
 
+## The journey home
+The ground and the first move count for a lot, so for the journey home you change places. All groups
+wait afresh, each of yours where his of that size first started and his where yours did, and he moves
+first. Posts now count from the temple, and the rules are the same. The higher total over both
+journeys wins the festival, and level totals share it.
+
+## Several sittings
+With `--keep FILE`, each of your moves is saved before its news is printed. If FILE exists, you go on
+from there, with its day and rival. He works out his replies again, so loading takes as long as they
+did. The file looks like this:
+
+    day 12 gentle
+    pull 800 taladhwaja
+    walk 2000 to 10
+
+You may edit it between sittings, and spell a move in any way that you could type it. Every line after
+the first has to be a move or `home` that's allowed at that point. Otherwise the file is refused and
+left as it is, with exit code 2, as it is if it can't be read or disagrees with `--day` or `--rival`.
+A save that fails ends the sitting with exit code 2 too, and one fails if something else has changed
+the file meanwhile.
+
 ## What's proved, and what's tested
 **The rules** are proved for every starting position and every way of playing (src/game.stet, with
 src/legality.stet, src/turns.stet, src/promises.stet and src/arrival.stet):
-- Every new game gives each steward the same thirteen groups, all waiting, and you move first.
+- Every new game gives each steward the same thirteen groups, all waiting.
 - The stewards take turns, and one is skipped exactly when they have no group left waiting. Neither
   can walk the other's groups or hand them a rope.
 - A waiting group can take a rope on its steward's turn exactly when it's at one of the two posts
@@ -81,6 +105,13 @@ src/legality.stet, src/turns.stet, src/promises.stet and src/arrival.stet):
   its size or its side. A steward's score is the total of their retired groups, and the higher leads.
 - A refused move changes nothing.
 
+**The festival** is proved to be fair (src/festival.stet, src/mirror.stet):
+- You move first on the way out. The journey home begins from the same day's setup, with each group at
+  the post of the other steward's of that size, and with him to move.
+- However the first journey went, each of you may play as the other did, and then the chariots arrive
+  with the totals level.
+- The higher total leads, and nobody does if they're level.
+
 **The search** is proved to finish, to choose a legal move whenever there is one, and to choose as
 well as a search of that depth that tries every move (src/search.stet, src/foresight.stet). "As well"
 is by his own rating of a position. At the end of a game that's proved to be the real difference in
@@ -90,18 +121,26 @@ to take the first on his list. That the list begins with those that look best at
 **The conversation** is proved as far as which moves get played (src/session.stet):
 - Once a line has been read as an order, the move that's put to the rules is the one ordered, for
   your own group of that size. You're only asked which rope when that group may take either.
-- If the rules allow your move, it isn't taken back. No other line changes the game.
+- If the rules allow your move, it isn't taken back. No other line changes the game, except `home`,
+  which starts the journey home exactly when the first has ended, and keeps that one's result.
 - Every other move is his, made on his turn and through the same rules, and is the one that his
   search found at his skill's depth. He has always finished before you're asked again.
 - The move that a hint spells out comes from a search of four moves.
+- A line that changes the game adds one entry to the festival's diary. Any other changes nothing, not
+  even his remarks, except that you may have left. With a file, that entry is saved before any of the
+  answer is printed, and no other line causes a save (src/main.stet).
+- A file is only accepted if every line after its first made an entry (src/diary.stet).
 
-The compiler checks that dealing a numbered day and answering a line use no clock, random source or
-file, so nothing after setup is left to luck.
+The compiler checks that dealing a numbered day, working out the answer to a line and replaying a diary
+use no clock, random source or file, so nothing after setup is left to luck.
 
 **Only tested:**
 - Where the groups stand at setup.
 - Reading the words of a typed line, that `--day` and `--rival` take effect, that the three rivals
   look 2, 4 and 6 moves ahead, and the exit codes.
+- That a saved line reads back as the same move, and so that a later sitting goes on word for word.
+  Also the file's exact contents, which files are refused, and that no move you were told of is lost
+  to a kill, a power cut, a failing disk or a second sitting.
 - That he answers promptly when a steward is running out of groups, and in some positions where the
   moves that look best at once are poor. He has no clock, so nothing limits his time in general.
 - That his replies and hints stay the same from one version to the next, in a few recorded games.
@@ -113,4 +152,4 @@ file, so nothing after setup is left to luck.
   checks that stop the program if a bug is reached, and the proofs cover the calls that get past them.
 
 Whole games are also compared with a separate model of the rules, and test/play.sh plays the built
-program against each rival.
+program against each rival. test/sittings.sh kills it between every two moves of a festival.
