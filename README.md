@@ -136,8 +136,8 @@ use no clock, random source or file, so nothing after setup is left to luck.
 
 **Only tested:**
 - Where the groups stand at setup.
-- Reading the words of a typed line, that `--day` and `--rival` take effect, that the three rivals
-  look 2, 4 and 6 moves ahead, and the exit codes.
+- Reading the words of a typed line, that `--day`, `--rival` and `--keep` take effect, that the three
+  rivals look 2, 4 and 6 moves ahead, and the exit codes.
 - That a saved line reads back as the same move, and so that a later sitting goes on word for word.
   Also the file's exact contents, which files are refused, and that no move you were told of is lost
   to a kill, a power cut, a failing disk or a second sitting.
