@@ -18,19 +18,31 @@ pub fn KeptFile.create(path: Path, heading: Str) -> KeptFile {
   KeptFile { path, contents }
 }
 
-// The whole file is replaced in one step. If an append were cut short, 'walk 2000 to 10' could be
-// left as 'walk 2000 to 1'.
 pub fn KeptFile.add(edit self, line: Str) {
   claim if succeeds { io.update returned _ }
 
   separator = if @contents.ends_with("\n") { "" } else { "\n" }
-  longer = concat([@contents, separator, line, "\n"])
+  @save(concat([@contents, separator, line, "\n"]))
+}
+
+// The other lines stay as they are, with their line ends.
+pub fn KeptFile.remove_last_line(edit self) {
+  claim if succeeds { io.update returned _ }
+
+  unended = @contents.strip_suffix("\n") else @contents[..]
+  newline = unended.find_last('\n') else panic("the heading is never removed")
+  @save(@contents[..newline + 1])
+}
+
+// The whole file is replaced in one step. If an append were cut short, 'walk 2000 to 10' could be
+// left as 'walk 2000 to 1'.
+fn KeptFile.save(edit self, take contents: List<u8>) {
   io.update(@path, found => {
     // Another sitting may have saved moves since, and those mustn't be overwritten.
     if found is none { fail io.error(@path, :missing) }
     if found != @contents[..] { fail io.error(@path, :changed) }
-    longer
+    contents
   })
 
-  @contents = longer
+  @contents = contents
 }
