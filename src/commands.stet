@@ -5,7 +5,7 @@ import ./pilgrims { Hundreds, group_sizes }
 import ./road { Chariot, Post }
 
 pub type Order = walk(Hundreds, Post) | pull(Hundreds, Chariot?)
-pub type Command = order(Order) | home | moves | hint | road | help | quit
+pub type Command = order(Order) | undo | home | moves | hint | road | help | quit
 
 pub table Mistake | message: Str {
   unknown_command | "Try 'walk 800 to 5', 'pull 800', 'moves', 'hint', 'road', 'help' or 'quit'."
@@ -25,6 +25,7 @@ pub fn parse(line: Str) -> Command {
     ["pull" | "p", group] => :order(:pull(parse_group(group), none))
     ["pull" | "p", group, chariot] | ["pull" | "p", group, "to", chariot] =>
       :order(:pull(parse_group(group), parse_chariot(chariot)))
+    ["undo" | "u"] => :undo
     ["home"] => :home
     ["moves" | "m"] => :moves
     ["hint"] => :hint

@@ -7,6 +7,8 @@ expect parse(each("pull 800 Nandighosha", "p 800 n")) == :order(:pull(8, :nandig
 expect parse("pull 800, t") == :order(:pull(8, :taladhwaja))
 expect parse("w 1,100, to 8") == :order(:walk(11, 8))
 expect parse(each("", " ", "road")) == :road
+expect parse(each("undo", "u", " U ")) == :undo
+expect parse("undo 2") fails :unknown_command
 
 expect parse(each("dance", "walk", "walk 800", "pull", "quit now")) fails :unknown_command
 expect parse("pull {each("8", "850", "1300", "-200", "99999999999999999999")}") fails :unknown_group
@@ -40,7 +42,7 @@ test "every legal move can be typed" (yours: [Post; 13], his: [Post; 13], seed: 
   }
 }
 
-// A move can't be undone, so a line that could mean something else mustn't be taken for one.
+// A move can't always be undone, so a line that could mean something else mustn't be taken for one.
 test "of all the ways to arrange an order's words, only these are moves" {
   vocabulary = ["walk", "pull", "800", "to", "post", "5", "n"]
   var lines: List<Text> = [""], orders = List<(Text, Order)>()

@@ -14,7 +14,7 @@ pub fn Flaw.message(self) -> Text {
 
 pub fn heading(session: Session) -> Text { "day {session.day} {session.skill.name}" }
 
-// Each line goes the same way as one that's typed.
+// Each line goes the same way as one that's typed, and has to add an entry, which `undo` doesn't.
 pub fn replay(text: Str) -> Session uses nothing {
   // No line is skipped.
   claim if succeeds { result.entries.size == text.lines().size - 1 }
@@ -26,7 +26,7 @@ pub fn replay(text: Str) -> Session uses nothing {
     invariant session.entries.size == index
 
     if not session.is_over() { _ = session.respond(line) }
-    if session.entries.size == index { fail Flaw.not_allowed(index + 2) }
+    if session.entries.size != index + 1 { fail Flaw.not_allowed(index + 2) }
   }
 
   session

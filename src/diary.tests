@@ -6,7 +6,7 @@ fn written(session: Session) -> Text { "{heading(session)}\n{session.entries.joi
 fn any_line(edit rng: random.Rng) -> Text {
   size = 100 * (2 + rng.below(19))
   match rng.below(8) {
-    0 => ["home", "moves", "help", "dance"][rng.below(4)]
+    0 => ["home", "moves", "help", "dance", "undo"][rng.below(5)]
     1 | 2 => "p {size}"
     3 | 4 => "p {size} {["t", "d", "n"][rng.below(3)]}"
     else => "w {size} {rng.below(13)}"
@@ -25,7 +25,7 @@ test "wherever a festival stops, its diary brings all of it back" {
   }
 
   // Nothing may follow the end.
-  for line in ["home", "pull 200", "hint"] {
+  for line in ["home", "pull 200", "hint", "undo"] {
     expect replay("{written(session)}\n{line}") fails :not_allowed(number)
       and number == session.entries.size + 2
   }
@@ -51,4 +51,10 @@ expect replay("day 12 {each("", "rude", "gentle rival")}") fails :bad_heading
 test "the first line that isn't a move allowed at that point is named" {
   line = each("", "road", "moves", "hint", "help", "quit", "home", "p 800", "w 2000 7", "w 2000")
   expect replay("day 12 gentle\np 800\n{line}\n{each("", "dance\n")}") fails :not_allowed(3)
+}
+
+test "a line that takes a move back is refused, though it could be typed there" {
+  expect replay(
+    "day 24 gentle\nwalk 1000 to 2\n{each("undo", "u")}\n{each("", "p 200 d\n")}"
+  ) fails :not_allowed(3)
 }

@@ -107,6 +107,10 @@ fn answer(edit session: Session, line: Str, edit kept: KeptFile?) {
 
   saved = session.entries.size
   news = session.respond(line)
-  if session.entries.get(saved) is some(entry) and edit kept is some(file) { file.add(entry) }
+  if edit kept is some(file) {
+    if session.entries.get(saved) is some(entry) { file.add(entry) }
+    if session.entries.size < saved { file.remove_last_line() }
+  }
+
   print_all(news)
 }

@@ -253,6 +253,33 @@ test "a save keeps an edited file's lines, and starts a new one" with scenarios 
   })
 }
 
+test "a move that's taken back leaves the file, and the other lines stay as they were spelled"
+    with scenarios {
+  others = "day 7 gentle\r\npull 1000 taladhwaja\r\npull 800 nandighosha\r\nwalk 2000 to 6\r\n"
+  with_program(() => {
+    write_file("puri.txt", others + "W 1,100 1")
+    played = run_command("--keep puri.txt", input: "undo\n")
+    expect played.stdout.contains("\nYou take back 'walk 1100 to 1'.")
+    expect played.exit_code == 0 and fingerprint(played.stdout) == "39cd2b25c0a29cf4"
+    expect read_file("puri.txt") == others
+  })
+}
+
+test "neither 'home' nor his opening move is taken back" with scenarios {
+  entries = one_per_line("""
+    day 21 gentle; walk 2000 to 6; pull 2000 taladhwaja; pull 800 darpadalana; walk 1500 to 1
+    pull 1500 nandighosha; pull 1000 nandighosha; pull 400 darpadalana; pull 300 nandighosha
+    walk 900 to 7; pull 1200 darpadalana; walk 1100 to 10; pull 1100 nandighosha; home
+    """)
+  with_program(() => {
+    write_file("puri.txt", entries)
+    played = run_command("--keep puri.txt", input: "undo\nwalk 2000 to 10\nundo\nundo\n")
+    expect played.stdout.count("\nThere's no move to take back.\n") == 2
+    expect played.exit_code == 0 and fingerprint(played.stdout) == "c421bd129a1d4201"
+    expect read_file("puri.txt") == entries
+  })
+}
+
 fn refusal(problem: Str) -> CommandResult {
   CommandResult { exit_code: 2, stderr: "rope: can't use {problem}\n" }
 }
@@ -270,6 +297,7 @@ test "a file that's flawed, or disagrees with an option, is refused and left as 
       bad_move,
     ),
     (concat(["day 12 gentle\np 800\nw 2000 10", [0xff]]), "", bad_move),
+    (concat(["day 24 gentle\nwalk 1000 to 2\nundo\n"]), "", bad_move),
     (concat(["day 12\np 800\n"]), "", bad_heading),
     (concat([""]), "--day 12", bad_heading),
   )

@@ -43,6 +43,9 @@ const rules = """
 
 const offer = "Type 'home' for the journey home, or 'quit'."
 
+// All that a move and his reply can change, as it was before them.
+type Checkpoint { game: Game, manners: Manners }
+
 pub type Session {
   game: Game,
   journey: Journey = :out,
@@ -54,6 +57,9 @@ pub type Session {
 
   // The player's moves so far and any `home`, each as a line that would play it again.
   pub readonly entries: List<Text> = [],
+
+  // One for each of the player's moves on this journey, so that taking one back needs no search.
+  checkpoints: List<Checkpoint> = [],
 }
 
 pub fn Session.new(day: u32, skill: Skill) -> Session {
@@ -150,8 +156,9 @@ pub fn Session.respond(edit self, line: Str) -> List<Text> uses nothing {
   }
 
   match command {
-    :order(_) | :moves | :hint if @is_between_journeys() => wrapped(offer)
+    :order(_) | :undo | :moves | :hint if @is_between_journeys() => wrapped(offer)
     :order(order) => @obey(order)
+    :undo => @take_back()
     :home => @go_home()
     :moves => choices(@game)
     :hint => wrapped(hint(@game))
@@ -191,13 +198,29 @@ fn Session.obey(edit self, order: Order) -> List<Text> {
 
   move = order.as_move(@game) catch mistake { return wrapped(mistake.message) }
   entry = commands.full_spelling(@game, move)
+  checkpoint = Checkpoint { game: @game, manners: @manners }
   var news = @play(move) catch refusal {
     return wrapped(story.tell_refusal(@game.groups[move.group], refusal))
   }
 
   @entries.push(entry)
+  @checkpoints.push(checkpoint)
   news += @let_him_move()
   paragraphs([drawing.picture(@game, @journey), news, @closing()])
+}
+
+fn Session.take_back(edit self) -> List<Text> {
+  checkpoint = @checkpoints.last() else return wrapped("There's no move to take back.")
+  entry = @entries.last() else panic("each checkpoint has an entry")
+  if checkpoint.game.road != @game.road {
+    return wrapped("A chariot has rolled, and chariots only move forward, so '{entry}' stands.")
+  }
+
+  news = wrapped("You take back '{entry}'. {names.rival} has seen nothing.")
+  (@game, @manners) = (checkpoint.game, checkpoint.manners)
+  _ = @checkpoints.pop()
+  _ = @entries.pop()
+  paragraphs([drawing.picture(@game, @journey), news, @prompt()])
 }
 
 fn Session.go_home(edit self) -> List<Text> {
@@ -210,6 +233,7 @@ fn Session.go_home(edit self) -> List<Text> {
   if not @game.is_over() { return wrapped("The chariots have to arrive first.") }
 
   @entries.push("home")
+  @checkpoints.clear()
   @journey = :home(@game)
   @game = setup.deal(@day).with_places_changed()
   var news = wrapped("The chariots have been turned. You change places, and he moves first.")

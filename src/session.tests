@@ -1,4 +1,5 @@
 import random
+import ./pilgrims { Steward }
 import ./positions { both_at, everyone_at, played }
 
 fn Session.answer(edit self, line: Str) -> Text { @respond(line).join(" ") }
@@ -189,7 +190,9 @@ test "each question gets its own answer, by any of its names" {
 test "at the offer, only help, road, quit and home get any other answer" {
   waiting = at_the_offer(1)
   var session = copy waiting, playing = Session.new(1, :gentle)
-  for line in ["moves", "m", "hint", "pull 800", "w 200 5", "w 250 5", "dance", "home now"] {
+  for line in [
+    "moves", "m", "hint", "undo", "u", "pull 800", "w 200 5", "w 250 5", "dance", "home now",
+  ] {
     expect session.respond(line) == [offer]
   }
 
@@ -222,6 +225,66 @@ test "going home, he moves first from your places, and remembers what he has sai
   move = search.best_move(start, 2) else panic("there's no move")
   _ = remembered.remark(start, move, start.after(move))
   expect session.game == start.after(move) and session.manners == remembered
+}
+
+test "a move is taken back with his reply and his remark, and spelled in full" {
+  var session = Session.new(1, :gentle)
+  told = session.respond("p 200 d")
+  expect told.join(" ").contains("Your 200 looked like such good company.")
+  for line in ["hint", "w 200 4", "undo 2", "home", "road"] { _ = session.respond(line) }
+
+  expect session.respond(each("undo", "U")) == paragraphs([
+    drawing.picture(setup.deal(1), :out),
+    ["You take back 'pull 200 darpadalana'. Madhab Babu has seen nothing."],
+    ["Your move. Ready to pull: 200, 400, 500, 600, 700, 800, 900, 1000."],
+  ])
+  expect session == Session.new(1, :gentle)
+  expect session.respond("p 200 d") == told
+}
+
+test "there's nothing to take back before your first move of either journey" {
+  var going_home = at_the_offer(u32(each(0..4)))
+  _ = going_home.respond("home")
+  for start in [Session.new(1, :gentle), going_home] {
+    var session = copy start
+    expect session.respond("undo") == ["There's no move to take back."] and session == start
+  }
+}
+
+test "a move stands if it rolled a chariot, or if his reply did" {
+  (line, entry, roller) = each(
+    ("p 2000", "pull 2000 taladhwaja", "Your 2,000"),
+    ("p 200", "pull 200 taladhwaja", "Madhab Babu's"),
+  )
+  var session = Session { ..Session.new(0, :gentle), game: everyone_at(5) }
+  news = session.respond(line).first_where(told => told.contains("Gongs"))
+  expect news?.starts_with(roller) == true
+
+  rolled = session
+  expect session.answer("undo")
+    == "A chariot has rolled, and chariots only move forward, so '{entry}' stands."
+  expect session == rolled
+}
+
+test "all through a festival, undo goes back a move at a time, as far as the last roll" (
+  day: u32,
+  seed: u32,
+) {
+  var session = Session.new(day, :gentle), rng = random.new(seed), earlier = List<Session>()
+  while not session.is_over() {
+    before = session
+    if rng.below(3) == 0 {
+      _ = session.respond("undo")
+      expect session == (earlier.pop() else before)
+      expect session.game.road == before.game.road
+      expect Steward.all.all(side => session.game.score(side) == before.game.score(side))
+    } else if rng.choice(session.game.legal_moves()) is some(move) {
+      told = session.answer(commands.spelling(session.game, move))
+      if told.contains("retire") { earlier.clear() } else { earlier.push(before) }
+    } else {
+      _ = session.respond("home")
+    }
+  }
 }
 
 test "leaving gives the file's name exactly, on a line of its own if it's long" {
