@@ -106,7 +106,24 @@ test "the first journey leads to the offer, and the offer to the journey home" w
       expect played.stdout.contains(passage)
     }
 
-    expect played.exit_code == 0 and fingerprint(played.stdout) == "6eded8994d9daa6c"
+    expect played.exit_code == 0 and fingerprint(played.stdout) == "adae35c852aa1ddc"
+  })
+}
+
+test "after a slip is taken back, the move that was meant can be played" with scenarios {
+  (rival, typed, entry, whole) = each(
+    ("shrewd", "undo; walk 500 to 2; undo; walk 500 to 6", "walk 500 to 2", "e92cace4c49c0dfc"),
+    (
+      "gentle",
+      "p 200 d; hint; undo 2; U; pull 200 darpadalana",
+      "pull 200 darpadalana",
+      "548243c2cc6ad4f1",
+    ),
+  )
+  with_program(() => {
+    played = run_command("--day 1 --rival {rival}", input: one_per_line(typed))
+    expect played.stdout.contains("\nYou take back '{entry}'. Madhab Babu has seen nothing.\n")
+    expect played.exit_code == 0 and fingerprint(played.stdout) == whole
   })
 }
 
@@ -141,7 +158,7 @@ test "a festival is kept, and goes on in a later sitting" with scenarios {
       input: "p 800\nw 2000 13\nw 2,000 10\nq\n",
     )
     expect first.exit_code == 0 and first.stdout.ends_with(farewell)
-    expect fingerprint(first.stdout) == "32cdedf94d7ce821"
+    expect fingerprint(first.stdout) == "8c134e46272ecdab"
     expect read_file("puri.txt") == two_moves
 
     second = run_command("--keep puri.txt", input: "walk 1100 to 8\n")
@@ -250,6 +267,20 @@ test "a save keeps an edited file's lines, and starts a new one" with scenarios 
     expect run_command("--keep puri.txt --day 12 --rival gentle", input: "w 2000 10\n").exit_code
       == 0
     expect read_file("puri.txt") == "day 12 gentle\r\nP 800\nwalk 2000 to 10\n"
+  })
+}
+
+test "moves are taken back one after another, even from an earlier sitting" with scenarios {
+  typed = one_per_line("walk 1000 to 2; pull 200 darpadalana; walk 2000 to 10; undo; u")
+  with_program(() => {
+    first = run_command("--day 24 --rival gentle --keep puri.txt", input: typed)
+    expect first.exit_code == 0 and fingerprint(first.stdout) == "92165ea860171301"
+    expect read_file("puri.txt") == "day 24 gentle\nwalk 1000 to 2\n"
+
+    second = run_command("--keep puri.txt", input: "undo\nundo\n")
+    expect second.stdout.contains("\nYou take back 'walk 1000 to 2'.")
+    expect second.exit_code == 0 and fingerprint(second.stdout) == "0683da9645d5cc30"
+    expect read_file("puri.txt") == "day 24 gentle\n"
   })
 }
 

@@ -13,7 +13,7 @@ import ./story
 const how_to_move = """
     walk 800 to 5   walks your group of 800 to post 5 (or: w 800 5)
     pull 800        hands it a rope, if one (~~~) lies at its post (or: p 800)
-    moves, hint, road, help, quit
+    moves, hint, undo, road, help, quit
   """
 
 const rules = """
@@ -34,6 +34,10 @@ const rules = """
   CUNNING: a crowd needs one move to reach a rope and another to take it. In
   between, a small party can finish the haul. Or wait where the ropes will be
   next, and let your rival's crowds bring them to you.
+
+  A SLIP can be mended: 'undo' (or: u) takes back your last move and his reply.
+  Type it again for the move before that. Chariots only move forward, so once
+  one has rolled, all the moves so far have to stand.
 
   THE FESTIVAL is two journeys. Once the chariots have arrived, type 'home' for
   the second. All groups wait afresh, you change places with your rival, and he

@@ -301,6 +301,13 @@ test "help suits both journeys" {
   expect help.contains("The higher total over both journeys wins the festival.")
 }
 
+test "the opening and help both list undo, and help explains it" {
+  var session = Session.new(1, :gentle)
+  listed = "  moves, hint, undo, road, help, quit"
+  expect session.opening().has(listed) and session.respond("help").has(listed)
+  expect session.answer("help").contains("'undo' (or: u) takes back your last move and his reply.")
+}
+
 test "looking and asking aren't moves" {
   var session = Session.new(1, :gentle)
   expect not session.respond(each("moves", "hint", "road", "help", "")).is_empty()
