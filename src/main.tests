@@ -351,6 +351,7 @@ test "so is one that can't be read or made" with scenarios {
 
 test "a save that fails ends the sitting, with no news and nothing overwritten" with scenarios {
   meanwhile = each("filled", "edited", "removed")
+  typed = each("walk 1100 to 8\n", "undo\n")
   with_program(() => {
     write_file("puri.txt", two_moves)
     sitting = start_command("--keep puri.txt")
@@ -362,7 +363,7 @@ test "a save that fails ends the sitting, with no news and nothing overwritten" 
     }
 
     (shown, contents) = (sitting.stdout(), read_file("puri.txt"))
-    sitting.type_text("walk 1100 to 8\n")
+    sitting.type_text(typed)
     expect sitting.wait_for_exit(1s) == 2
     expect sitting.stderr().starts_with("rope: can't save puri.txt: ")
     expect sitting.stdout() == shown and read_file("puri.txt") == contents
@@ -415,6 +416,56 @@ test "of two sittings at once, neither loses a move that the other told" with sc
       is_told = sittings[index].stdout.contains(news)
       expect contents.contains(entry) == is_told
       expect sittings[index].exit_code == if is_told { 0 } else { 2 }
+    }
+  })
+}
+
+const slips = "day 24 gentle\nw 1000 2\nP 200 d\nw 2,000 10\n"
+
+test "however a sitting stops, a move that was told to be taken back stays gone, and no other goes"
+    with scenarios {
+  set_time_limit(120s)
+  typed = ["undo\n", "undo\n", "w 2000 10\n"]
+  files = [
+    slips,
+    "day 24 gentle\nw 1000 2\nP 200 d\n",
+    "day 24 gentle\nw 1000 2\n",
+    "day 24 gentle\nw 1000 2\nwalk 2000 to 10\n",
+  ]
+  with_program(() => {
+    write_file("puri.txt", slips)
+    unbroken = run_command("--keep puri.txt", input: typed.join(""))
+    write_file("puri.txt", slips)
+
+    first = simulate(() => run_command("--keep puri.txt", input: typed.join("")))
+    expect unbroken.stdout.starts_with(first.stdout)
+
+    // The file has all that was told, and at most the one line whose answer was still to come.
+    told = first.stdout.count("You take back") + first.stdout.count("Your 2,000 from")
+    saved = files.find_where(file => read_file("puri.txt") == file) else panic("a stray file")
+    expect saved == told or (saved == told + 1 and first.exit_code != 0)
+
+    second = run_command("--keep puri.txt", input: typed[saved..].join(""))
+    expect second.exit_code == 0 and unbroken.stdout.ends_with(after_opening(second.stdout))
+  })
+}
+
+test "if one sitting takes a move back as another plays, the file has just what was told"
+    with scenarios {
+  set_time_limit(120s)
+  other = each("undo\n", "w 1100 8\n")
+  with_program(() => {
+    write_file("puri.txt", two_moves)
+    sittings = simulate(only: [], () => tasks.map_index(2, index => {
+      run_command("--keep puri.txt", input: if index == 0 { "undo\n" } else { other })
+    }))
+
+    contents = read_file("puri.txt") else panic("there's no file")
+    told = sittings.map(sitting => sitting.stdout).join("")
+    expect sittings.any(sitting => sitting.exit_code == 0)
+    for entry in ["pull 800 taladhwaja", "walk 2000 to 10", "walk 1100 to 8"] {
+      is_played = two_moves.contains(entry) or told.contains("Your 1,100 from")
+      expect contents.contains(entry) == (is_played and not told.contains("take back '{entry}'"))
     }
   })
 }
