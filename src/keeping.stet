@@ -29,6 +29,15 @@ pub fn KeptFile.add(edit self, line: Str) {
 pub fn KeptFile.remove_last_line(edit self) {
   claim if succeeds { io.update returned _ }
 
+  // What's left is whole lines, and what's gone is just one.
+  claim if succeeds {
+    spec gone = (old @contents)[@contents.size..]
+    old @contents == @contents + gone
+      and @contents.last() == '\n'
+      and gone.size > 0
+      and not gone[..gone.size - 1].has('\n')
+  }
+
   unended = @contents.strip_suffix("\n") else @contents[..]
   newline = unended.find_last('\n') else panic("the heading is never removed")
   @save(@contents[..newline + 1])

@@ -94,16 +94,24 @@ fn converse(take session: Session, opening: [Text], take kept: KeptFile?) -> u8 
 }
 
 fn answer(edit session: Session, line: Str, edit kept: KeptFile?) {
-  // Whatever the line adds to the diary is saved, and nothing is printed until it has been.
+  // Whatever the line adds to the diary or takes back is saved, and nothing is printed until then.
   claim if succeeds and old kept is not none and session.entries != old session.entries {
-    any KeptFile.add(_, entry) returned _ { session.entries == old session.entries + [entry] }
+    if session.entries.size < old session.entries.size {
+      KeptFile.remove_last_line returned _
+        and session.entries == (old session.entries)[..old session.entries.size - 1]
+    } else {
+      any KeptFile.add(_, entry) returned _ { session.entries == old session.entries + [entry] }
+    }
   }
 
   claim before KeptFile.add(_, _) { Console.print never called }
+  claim before KeptFile.remove_last_line(_) { Console.print never called }
   claim if fails { Console.print never called }
 
-  // Nothing else is saved.
-  claim KeptFile.add.calls.size <= session.entries.size - old session.entries.size
+  // Nothing else is saved or removed.
+  claim KeptFile.add.calls.size <= max(session.entries.size - old session.entries.size, 0)
+  claim KeptFile.remove_last_line.calls.size
+    <= max(old session.entries.size - session.entries.size, 0)
 
   saved = session.entries.size
   news = session.respond(line)

@@ -49,6 +49,7 @@ const offer = "Type 'home' for the journey home, or 'quit'."
 
 // All that a move and his reply can change, as it was before them.
 type Checkpoint { game: Game, manners: Manners }
+  claim @game.turn is :you
 
 pub type Session {
   game: Game,
@@ -65,9 +66,25 @@ pub type Session {
   // One for each of the player's moves on this journey, so that taking one back needs no search.
   checkpoints: List<Checkpoint> = [],
 }
+  claim @checkpoints.size <= @entries.size
+
+// Says whether this is that session with one more move, which is the next to be taken back.
+spec fn Session.is_one_move_after(self, earlier: Session) -> Bool {
+  @entries.size == earlier.entries.size + 1
+    and @checkpoints
+      == earlier.checkpoints + [Checkpoint { game: earlier.game, manners: earlier.manners }]
+    and earlier == Session {
+      ..self,
+      game: earlier.game,
+      manners: earlier.manners,
+      entries: @entries[..@entries.size - 1],
+      checkpoints: earlier.checkpoints,
+    }
+}
 
 pub fn Session.new(day: u32, skill: Skill) -> Session {
   claim is_fresh_start(result.game, :you) and result.skill == skill
+  claim result.checkpoints == []
 
   Session { game: setup.deal(day), day, skill, manners: Manners.new(day) }
 }
@@ -118,7 +135,9 @@ pub fn Session.respond(edit self, line: Str) -> List<Text> uses nothing {
 
   claim after Order.as_move(_, _) returned move { Game.play(_, move) called }
   claim if @game != old @game {
-    (commands.parse(line) returned :order(_) and Game.play returned _) or @journey != old @journey
+    (commands.parse(line) returned :order(_) and Game.play returned _)
+      or commands.parse(line) returned :undo
+      or @journey != old @journey
   }
 
   // The journey home starts exactly when the offer is taken, and the first journey's result stands.
@@ -128,7 +147,7 @@ pub fn Session.respond(edit self, line: Str) -> List<Text> uses nothing {
     @journey == old @journey
   }
 
-  // A move that has been played isn't taken back.
+  // A move that has been played isn't taken back by the same line.
   claim if Game.play returned _ and @journey == old @journey {
     most_moves_left(@game) < most_moves_left(old @game)
   }
@@ -141,14 +160,31 @@ pub fn Session.respond(edit self, line: Str) -> List<Text> uses nothing {
         and last search.best_move(position, (old @skill).depth) returned some(move))
   }
 
-  // A line either adds one entry, or changes nothing that a later sitting would need.
+  // A line adds one entry, takes one back, or changes nothing that a later sitting would need.
   claim if @journey != old @journey {
-    @entries == old @entries + ["home"]
+    @entries == old @entries + ["home"] and @checkpoints == []
+  } else if commands.parse(line) returned :undo {
+    self == old self or (old self).is_one_move_after(self)
   } else if @game != old @game {
-    any commands.full_spelling(_, _) returned entry { @entries == old @entries + [entry] }
+    @is_one_move_after(old self)
+      and any commands.full_spelling(_, _) returned entry { @entries == old @entries + [entry] }
   } else {
     self == Session { ..old self, has_left: @has_left }
   }
+
+  // Unless a chariot has rolled, `undo` leaves no trace of the last move. It never waits for him.
+  claim if commands.parse(line) returned :undo and not (old @game).is_over() {
+    every earlier: Session {
+      if (old self).is_one_move_after(earlier) and earlier.game.road == (old @game).road {
+        self == earlier
+      }
+    }
+  }
+
+  claim if commands.parse(line) returned :undo { search.best_move never called }
+
+  // Whatever is typed, no chariot goes backward during a journey.
+  claim if @journey == old @journey { has_only_moved_forward(old @game, @game) }
 
   // There's no other way to a new position.
   claim never uses Game.after except [Game.play, search.best_move]
@@ -172,6 +208,10 @@ pub fn Session.respond(edit self, line: Str) -> List<Text> uses nothing {
   }
 }
 
+spec fn has_only_moved_forward(before: Game, after: Game) -> Bool {
+  every index in 0..3 { before.road.posts[index] <= after.road.posts[index] }
+}
+
 pub fn Session.leave(edit self) -> List<Text> {
   @has_left = true
   if @file_name is some(name) {
@@ -191,6 +231,8 @@ fn Session.obey(edit self, order: Order) -> List<Text> {
   claim if (old @game).turn is :you { @game.turn is :you or @game.is_over() }
   claim if Game.play returned _ { most_moves_left(@game) < most_moves_left(old @game) }
   claim Game.play returned _ or self == old self
+  claim if Game.play returned _ { @is_one_move_after(old self) }
+  claim has_only_moved_forward(old @game, @game)
 
   // The entry is the move that was ordered, spelled in full.
   claim not Game.play returned _
@@ -248,9 +290,11 @@ fn Session.go_home(edit self) -> List<Text> {
 fn Session.let_him_move(edit self) -> List<Text> {
   claim @game.turn is :you or @game.is_over()
   claim most_moves_left(@game) <= most_moves_left(old @game)
+  claim has_only_moved_forward(old @game, @game)
 
   var news = List<Text>(), replies = 0
   while @game.turn is :rival and search.best_move(@game, @skill.depth) is some(reply) {
+    invariant has_only_moved_forward(old @game, @game)
     decreases most_moves_left(@game)
 
     if replies == 1 {
@@ -266,6 +310,7 @@ fn Session.let_him_move(edit self) -> List<Text> {
 
 fn Session.play(edit self, move: Move) -> List<Text> {
   claim if succeeds { 0 <= most_moves_left(@game) < most_moves_left(old @game) }
+  claim has_only_moved_forward(old @game, @game)
 
   before = @game
   @game.play(move)
