@@ -23,8 +23,6 @@ pub fn replay(text: Str) -> Session uses nothing {
   first = lines.first() else fail Flaw.bad_heading
   var session = from_heading(first) else fail Flaw.bad_heading
   for index, line in lines[1..] {
-    invariant session.entries.size == index
-
     if not session.is_over() { _ = session.respond(line) }
     if session.entries.size != index + 1 { fail Flaw.not_allowed(index + 2) }
   }
