@@ -51,6 +51,7 @@ way out.
 |-|-|
 | `walk 800 to 5`, or `w 800 5` | walk your 800 to post 5 |
 | `pull 800`, or `p 800` | hand them a rope. Where two chariots' ropes lie, say which: `pull 800 t` |
+| `undo`, or `u` | take back your last move, and his reply |
 | `moves`, `hint` | list your moves, or ask him for one |
 | `road`, `help`, `quit` | see the road or the rules again, or leave |
 | `home` | start the journey home, once the chariots have arrived |
@@ -62,6 +63,9 @@ way out.
   crowds. A group walks either way, but only toward a rope and never past the last one. It can't
   turn round until some chariot has rolled.
 - **Nobody passes,** but a steward with no group left waiting is skipped.
+- **A slip** can be taken back with `undo`, and play goes on as if you'd never made it. Type it again
+  for the move before, even one from an earlier sitting. But chariots only move forward, so a move
+  stands once a chariot has rolled, whether you rolled it or he did. `home` isn't taken back either.
 
 There are only eight hauls, and a crowd needs one move to reach a rope and another to take it. So
 finish a haul with a small party just as his 2,000 get there, or wait where the ropes will be next,
@@ -74,9 +78,9 @@ first. Posts now count from the temple, and the rules are the same. The higher t
 journeys wins the festival, and level totals share it.
 
 ## Several sittings
-With `--keep FILE`, each of your moves is saved before its news is printed. If FILE exists, you go on
-from there, with its day and rival. He works out his replies again, so loading takes as long as they
-did. The file looks like this:
+With `--keep FILE`, each of your moves is saved before its news is printed, and `undo` removes the
+move's line before it says so. If FILE exists, you go on from there, with its day and rival. He works
+out his replies again, so loading takes as long as they did. The file looks like this:
 
     day 12 gentle
     pull 800 taladhwaja
@@ -121,14 +125,18 @@ to take the first on his list. That the list begins with those that look best at
 **The conversation** is proved as far as which moves get played (src/session.stet):
 - Once a line has been read as an order, the move that's put to the rules is the one ordered, for
   your own group of that size. You're only asked which rope when that group may take either.
-- If the rules allow your move, it isn't taken back. No other line changes the game, except `home`,
-  which starts the journey home exactly when the first has ended, and keeps that one's result.
+- If the rules allow your move, it's played. No other line changes the game, except `undo` and `home`.
+  `home` starts the journey home exactly when the first has ended, and keeps that one's result.
+- If no chariot has rolled since just before your last move, `undo` puts everything back as it was
+  then, including his remarks and what the next `undo` would do. It never searches, and never goes
+  back past the start of a journey. Whatever you type, no chariot goes backward during a journey.
 - Every other move is his, made on his turn and through the same rules, and is the one that his
   search found at his skill's depth. He has always finished before you're asked again.
 - The move that a hint spells out comes from a search of four moves.
-- A line that changes the game adds one entry to the festival's diary. Any other changes nothing, not
-  even his remarks, except that you may have left. With a file, that entry is saved before any of the
-  answer is printed, and no other line causes a save (src/main.stet).
+- A line that changes the game adds one entry to the festival's diary, or if it's `undo`, removes the
+  last. Any other changes nothing, not even his remarks, except that you may have left. With a file,
+  that entry is saved, or the last line removed, before any of the answer is printed, and no other line
+  causes a save (src/main.stet, src/keeping.stet).
 - A file is only accepted if every line after its first made an entry (src/diary.stet).
 
 The compiler checks that dealing a numbered day, working out the answer to a line and replaying a diary
@@ -139,8 +147,10 @@ use no clock, random source or file, so nothing after setup is left to luck.
 - Reading the words of a typed line, that `--day`, `--rival` and `--keep` take effect, that the three
   rivals look 2, 4 and 6 moves ahead, and the exit codes.
 - That a saved line reads back as the same move, and so that a later sitting goes on word for word.
-  Also the file's exact contents, which files are refused, and that no move you were told of is lost
-  to a kill, a power cut, a failing disk or a second sitting.
+  Also the file's exact contents, which files are refused, and that no move you were told of is lost,
+  or comes back once you were told it was taken back, through a kill, a power cut, a failing disk or a
+  second sitting.
+- That `undo` never lowers a score.
 - That he answers promptly when a steward is running out of groups, and in some positions where the
   moves that look best at once are poor. He has no clock, so nothing limits his time in general.
 - That his replies and hints stay the same from one version to the next, in a few recorded games.
@@ -152,4 +162,5 @@ use no clock, random source or file, so nothing after setup is left to luck.
   checks that stop the program if a bug is reached, and the proofs cover the calls that get past them.
 
 Whole games are also compared with a separate model of the rules, and test/play.sh plays the built
-program against each rival. test/sittings.sh kills it between every two moves of a festival.
+program against each rival. test/sittings.sh kills it between every two moves of a festival, and
+test/undo.sh just after an `undo`.
