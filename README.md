@@ -109,11 +109,12 @@ src/legality.stet, src/turns.stet, src/promises.stet and src/arrival.stet):
   its size or its side. A steward's score is the total of their retired groups, and the higher leads.
 - A refused move changes nothing.
 
-**The festival** is proved to be fair (src/festival.stet, src/mirror.stet):
-- You move first on the way out. The journey home begins from the same day's setup, with each group at
-  the post of the other steward's of that size, and with him to move.
-- However the first journey went, each of you may play as the other did, and then the chariots arrive
-  with the totals level.
+**The festival** is proved to be fair, provided that both journeys are dealt from the same day's setup.
+That they are is only tested (src/festival.stet, src/mirror.stet):
+- You move first on the way out. For the journey home, each group takes the post of the other
+  steward's of that size, and he moves first.
+- However the first journey went, each of you may then play as the other did, and if you both do, the
+  chariots arrive with the totals level.
 - The higher total leads, and nobody does if they're level.
 
 **The search** is proved to finish, to choose a legal move whenever there is one, and to choose as
@@ -133,23 +134,26 @@ to take the first on his list. That the list begins with those that look best at
 - Every other move is his, made on his turn and through the same rules, and is the one that his
   search found at his skill's depth. He has always finished before you're asked again.
 - The move that a hint spells out comes from a search of four moves.
-- A line that changes the game adds one entry to the festival's diary, or if it's `undo`, removes the
-  last. Any other changes nothing, not even his remarks, except that you may have left. With a file,
-  that entry is saved, or the last line removed, before any of the answer is printed, and no other line
-  causes a save (src/main.stet, src/keeping.stet).
-- A file is only accepted if every line after its first made an entry (src/diary.stet).
+- The program keeps a list of your moves and `home`. Playing one adds it to the list, and taking a
+  move back removes the last. Any other line changes nothing, not even his remarks, except that you
+  may have left.
+- With a file, a line that changes that list gets no answer until a save has succeeded, and no other
+  line causes a save (src/main.stet, src/keeping.stet). What a save writes is only tested.
+- A file is only accepted if every line after its first was played, as a move or `home`
+  (src/diary.stet).
 
-The compiler checks that dealing a numbered day, working out the answer to a line and replaying a diary
-use no clock, random source or file, so nothing after setup is left to luck.
+The compiler checks that dealing a numbered day, working out the answer to a line and replaying saved
+moves use no clock, random source or file, so nothing after setup is left to luck.
 
 **Only tested:**
 - Where the groups stand at setup.
 - Reading the words of a typed line, that `--day`, `--rival` and `--keep` take effect, that the three
   rivals look 2, 4 and 6 moves ahead, and the exit codes.
-- That a saved line reads back as the same move, and so that a later sitting goes on word for word.
-  Also the file's exact contents, which files are refused, and that no move you were told of is lost,
-  or comes back once you were told it was taken back, through a kill, a power cut, a failing disk or a
-  second sitting.
+- That a save adds your move to the file, or for `undo` removes it, and leaves the other lines alone.
+- That a saved line reads back as the same move, so that a later sitting goes on word for word, and
+  which files are refused.
+- That a kill, a power cut, a failing disk or a second sitting never loses a move that you were told
+  of, or brings back one that you were told was taken back.
 - That `undo` never lowers a score.
 - That he answers promptly when a steward is running out of groups, and in some positions where the
   moves that look best at once are poor. He has no clock, so nothing limits his time in general.
