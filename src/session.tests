@@ -80,7 +80,7 @@ test "a move that isn't allowed is explained, and costs nothing" {
   expect session.game == everyone_at(9) and not session.is_over()
 }
 
-test "so is a move that what has happened since rules out" {
+test "a move that earlier moves have ruled out is explained, and costs nothing" {
   (line, explanation) = each(
     ("walk 2000 2", "Your 2,000 have had their turn"),
     ("pull 300 t", "Your 300 have a rope"),

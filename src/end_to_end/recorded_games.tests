@@ -1,0 +1,117 @@
+// Games that have to go just as they always have, word for word.
+import server/scenarios { read_file, run_command, write_file }
+import ../main { with_program }
+import ./sittings { fingerprint, one_per_line }
+
+pub const won_festival = """
+  day 57 gentle; pull 1000 darpadalana; pull 1100 darpadalana; pull 900 nandighosha
+  pull 600 taladhwaja; pull 1500 taladhwaja; pull 500 nandighosha; pull 300 darpadalana
+  walk 2000 to 10; pull 2000 nandighosha; home; pull 1000 darpadalana; pull 900 taladhwaja
+  pull 800 nandighosha; pull 700 darpadalana; pull 1500 darpadalana; pull 400 nandighosha
+  pull 200 nandighosha; walk 600 to 5; pull 1100 nandighosha
+  """
+
+const lost_festival = """
+  day 18 gentle; pull 1000 nandighosha; pull 800 taladhwaja; pull 1200 taladhwaja
+  pull 700 nandighosha; pull 600 darpadalana; pull 1100 darpadalana; pull 200 nandighosha
+  walk 1500 to 9; pull 1500 nandighosha; home; pull 1000 taladhwaja; pull 900 darpadalana
+  pull 800 taladhwaja; pull 2000 taladhwaja; walk 1100 to 9; pull 1100 nandighosha; walk 700 to 3
+  pull 700 darpadalana
+  """
+
+const shared_festival = """
+  day 12 shrewd; pull 1000 nandighosha; pull 800 taladhwaja; walk 2000 to 10; pull 900 darpadalana
+  pull 2000 taladhwaja; pull 600 nandighosha; pull 500 darpadalana; walk 1500 to 11; walk 300 to 5
+  walk 1500 to 10; pull 1500 nandighosha; walk 1100 to 8; walk 1200 to 11; walk 1200 to 10
+  pull 1100 darpadalana; walk 1200 to 11; home; pull 900 taladhwaja; pull 1200 taladhwaja
+  pull 1000 darpadalana; pull 600 nandighosha; pull 800 nandighosha; pull 400 darpadalana
+  walk 2000 to 11; walk 300 to 5; walk 2000 to 10; pull 300 nandighosha; pull 2000 nandighosha
+  walk 1500 to 11; walk 500 to 4; walk 500 to 7; pull 1100 darpadalana; pull 1500 darpadalana
+  """
+
+test "his replies and hints are the ones that he has always given" with scenarios {
+  set_time_limit(120s)
+  (arguments, input, ending) = each(
+    (
+      "--day 7244 --rival gentle",
+      "walk 600 to 3\n",
+      "1,500 from Kolkata walk from post 0 to post 1, beside the ropes\nof Nandighosha.\n\n"
+        + "Your move. Ready to pull: 600.",
+    ),
+    (
+      "--day 12",
+      "pull 800, t\nw 1,100, to 8\n",
+      "600 from Dhenkanal take up a rope of Nandighosha. It needs 1,000\nmore.\n\n"
+        + "Your move. Ready to pull: 300, 400, 600, 900, 1000.",
+    ),
+    (
+      "--day 54 --rival masterly",
+      "w 900 9\nw 600 3\nhint\n",
+      "2,000 from Bhubaneswar walk from post 8 to post 7.\n\n"
+        + "Your move. Ready to pull: 600, 800, 1000.\n"
+        + `Madhab Babu lowers his voice. "In your place, I should pull 1000."`,
+    ),
+  )
+  with_program(() => {
+    expect run_command(arguments, input: input).stdout.contains("{ending}\nMadhab Babu bows")
+  })
+}
+
+test "the first journey leads to the offer, and the offer to the journey home" with scenarios {
+  typed = one_per_line("""
+    home; pull 1000 darpadalana; pull 900 taladhwaja; pull 800 nandighosha; pull 500 darpadalana
+    pull 1100 darpadalana; pull 300 nandighosha; walk 2000 to 6; pull 2000 nandighosha
+    pull 1200 nandighosha; hint; pull 800; road; HOME; home; pull 1000 darpadalana; hint; quit
+    """)
+  with_program(() => {
+    played = run_command("--day 58 --rival gentle", input: typed)
+    for passage in [
+      "\nThe chariots have to arrive first.\n",
+      "is promised another chance on the journey home.\n",
+      "lose properly.\"\n\n" + "Type 'home' for the journey home, or 'quit'.\n".repeat(3),
+      "\n\nTHE JOURNEY HOME: day 58, against a gentle rival\n\n",
+      " Both journeys: you 7,800, Madhab Babu 10,200\n",
+      "\n\nThe chariots have been turned. You change places, and he moves first.\n\n",
+      "\nThis is the journey home.\n",
+    ] {
+      expect played.stdout.contains(passage)
+    }
+
+    expect played.exit_code == 0 and fingerprint(played.stdout) == "adae35c852aa1ddc"
+  })
+}
+
+test "a kept festival is won, lost or shared on the totals, and then the program exits"
+    with scenarios {
+  set_time_limit(120s)
+  (entries, options, typed, verdict, whole) = each(
+    (
+      won_festival,
+      "",
+      "walk 1200 to 10\npull 1200 nandighosha\n",
+      "you gave 15,700, and he gave 15,300. You\nwin the festival!\n",
+      "e56c75e20f3a68e8",
+    ),
+    (
+      lost_festival,
+      "--day 18",
+      "pull 1200 darpadalana\n",
+      "you gave 14,800, and he gave 15,800. Madhab\nBabu wins the festival.\n",
+      "8ee21847eb9bf833",
+    ),
+    (
+      shared_festival,
+      "",
+      "",
+      "you gave 18,200, and he gave 18,200. You\nshare the festival.\n",
+      "1f3233b66ae4bb9e",
+    ),
+  )
+  with_program(() => {
+    write_file("puri.txt", one_per_line(entries))
+    played = run_command("--keep puri.txt {options}", input: typed)
+    expect played.stdout.contains(verdict) and not played.stdout.contains("bows")
+    expect played.exit_code == 0 and fingerprint(played.stdout) == whole
+    expect read_file("puri.txt") == one_per_line(entries) + typed
+  })
+}
