@@ -4,7 +4,7 @@ import server/scenarios {
 }
 import ../main { with_program }
 import ./recorded_games { won_festival }
-import ./sittings { fingerprint, one_per_line, two_moves }
+import ./sittings { one_per_line, run_recorded, two_moves }
 
 const farewell = "Madhab Babu bows, and will keep your place. To go on, use --keep puri.txt.\n"
 
@@ -14,18 +14,17 @@ fn refusal(problem: Str) -> CommandResult {
 
 test "a festival is kept, and goes on in a later sitting" with scenarios {
   with_program(() => {
-    first = run_command(
+    first = run_recorded(
+      "first_sitting",
       "--day 12 --rival gentle --keep puri.txt",
-      input: "p 800\nw 2000 13\nw 2,000 10\nq\n",
+      "p 800\nw 2000 13\nw 2,000 10\nq\n",
     )
-    expect first.exit_code == 0 and first.stdout.ends_with(farewell)
-    expect fingerprint(first.stdout) == "8c134e46272ecdab"
+    expect first.ends_with(farewell)
     expect read_file("puri.txt") == two_moves
 
-    second = run_command("--keep puri.txt", input: "walk 1100 to 8\n")
-    expect second.stdout.starts_with("\nA TURN AT THE ROPE: day 12, against a gentle rival\n")
-    expect second.stdout.contains("from Balasore") and not second.stdout.contains("from Cuttack")
-    expect second.exit_code == 0 and fingerprint(second.stdout) == "ce9d107f192bd26c"
+    second = run_recorded("second_sitting", "--keep puri.txt", "walk 1100 to 8\n")
+    expect second.starts_with("\nA TURN AT THE ROPE: day 12, against a gentle rival\n")
+    expect second.contains("from Balasore") and not second.contains("from Cuttack")
     expect read_file("puri.txt") == two_moves + "walk 1100 to 8\n"
   })
 }

@@ -1,7 +1,7 @@
 // Games that have to go just as they always have, word for word.
 import server/scenarios { read_file, run_command, write_file }
 import ../main { with_program }
-import ./sittings { fingerprint, one_per_line }
+import ./sittings { one_per_line, run_recorded }
 
 pub const won_festival = """
   day 57 gentle; pull 1000 darpadalana; pull 1100 darpadalana; pull 900 nandighosha
@@ -64,7 +64,7 @@ test "the first journey leads to the offer, and the offer to the journey home" w
     pull 1200 nandighosha; hint; pull 800; road; HOME; home; pull 1000 darpadalana; hint; quit
     """)
   with_program(() => {
-    played = run_command("--day 58 --rival gentle", input: typed)
+    told = run_recorded("journey_home", "--day 58 --rival gentle", typed)
     for passage in [
       "\nThe chariots have to arrive first.\n",
       "is promised another chance on the journey home.\n",
@@ -74,44 +74,41 @@ test "the first journey leads to the offer, and the offer to the journey home" w
       "\n\nThe chariots have been turned. You change places, and he moves first.\n\n",
       "\nThis is the journey home.\n",
     ] {
-      expect played.stdout.contains(passage)
+      expect told.contains(passage)
     }
-
-    expect played.exit_code == 0 and fingerprint(played.stdout) == "adae35c852aa1ddc"
   })
 }
 
 test "a kept festival is won, lost or shared on the totals, and then the program exits"
     with scenarios {
   set_time_limit(120s)
-  (entries, options, typed, verdict, whole) = each(
+  (entries, arguments, typed, verdict, transcript) = each(
     (
       won_festival,
-      "",
+      "--keep puri.txt",
       "walk 1200 to 10\npull 1200 nandighosha\n",
       "you gave 15,700, and he gave 15,300. You\nwin the festival!\n",
-      "e56c75e20f3a68e8",
+      "festival_won",
     ),
     (
       lost_festival,
-      "--day 18",
+      "--keep puri.txt --day 18",
       "pull 1200 darpadalana\n",
       "you gave 14,800, and he gave 15,800. Madhab\nBabu wins the festival.\n",
-      "8ee21847eb9bf833",
+      "festival_lost",
     ),
     (
       shared_festival,
-      "",
+      "--keep puri.txt",
       "",
       "you gave 18,200, and he gave 18,200. You\nshare the festival.\n",
-      "1f3233b66ae4bb9e",
+      "festival_shared",
     ),
   )
   with_program(() => {
     write_file("puri.txt", one_per_line(entries))
-    played = run_command("--keep puri.txt {options}", input: typed)
-    expect played.stdout.contains(verdict) and not played.stdout.contains("bows")
-    expect played.exit_code == 0 and fingerprint(played.stdout) == whole
+    told = run_recorded(transcript, arguments, typed)
+    expect told.contains(verdict) and not told.contains("bows")
     expect read_file("puri.txt") == one_per_line(entries) + typed
   })
 }
