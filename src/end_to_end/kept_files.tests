@@ -83,6 +83,7 @@ test "a file that's flawed, or disagrees with an option, is refused and left as 
     ),
     (concat(["day 12 gentle\np 800\nw 2000 10", [0xff]]), "", bad_move),
     (concat(["day 24 gentle\nwalk 1000 to 2\nundo\n"]), "", bad_move),
+    (concat(["day 12 gentle\npull 800 taladhwaja\n\n"]), "", bad_move),
     (concat(["day 12\np 800\n"]), "", bad_heading),
     (concat([""]), "--day 12", bad_heading),
   )

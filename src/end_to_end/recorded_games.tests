@@ -112,3 +112,47 @@ test "a kept festival is won, lost or shared on the totals, and then the program
     expect read_file("puri.txt") == one_per_line(entries) + typed
   })
 }
+
+test "each kind of refused move is explained, and play goes on" with scenarios {
+  typed = one_per_line("""
+    walk 2000 to 11; walk 2000 to 9; walk 900 to 1; walk 800 to 7; pull 2000 taladhwaja
+    walk 300 to 5; walk 300 to 4; pull 800 taladhwaja; pull 400 nandighosha; walk 400 to 2
+    pull 800 taladhwaja
+    """)
+  with_program(() => {
+    _ = run_recorded("refused_moves", "--day 12 --rival gentle", typed)
+  })
+}
+
+test "where two chariots' ropes lie, the player is asked which, until one is named" with scenarios {
+  typed = one_per_line("""
+    pull 1000 darpadalana; pull 800 nandighosha; pull 500; pull 500 x; PULL 500 to Nandi
+    """)
+  with_program(() => {
+    told = run_recorded("two_ropes", "--day 1 --rival gentle", typed + "\n")
+    expect told.contains("Your 500 from Koraput take up a rope of Nandighosha.")
+  })
+}
+
+test "when the player has nobody left waiting he carries on, and only the player's move is saved"
+    with scenarios {
+  entries = one_per_line("""
+    day 2466 gentle; pull 1000 nandighosha; pull 900 darpadalana; walk 2000 to 8
+    pull 2000 darpadalana; pull 500 darpadalana; pull 400 taladhwaja; walk 800 to 5
+    pull 800 nandighosha; walk 700 to 5; pull 700 nandighosha; walk 1500 to 9; walk 1200 to 1
+    walk 1200 to 2; walk 1200 to 3; walk 1200 to 4; walk 1200 to 5; pull 1200 taladhwaja
+    pull 1100 taladhwaja; pull 1500 taladhwaja; walk 300 to 5; walk 200 to 9; pull 200 nandighosha
+    walk 600 to 3; walk 600 to 5; walk 600 to 7; walk 600 to 9; pull 600 nandighosha; walk 300 to 6
+    walk 300 to 9
+    """)
+  with_program(() => {
+    write_file("puri.txt", entries)
+    told = run_recorded("he_carries_on", "--keep puri.txt", "pull 300 nandighosha\n")
+    expect told.contains("\nYou have nobody left waiting, so he carries on.\n")
+    expect read_file("puri.txt") == entries + "pull 300 nandighosha\n"
+  })
+}
+
+test "help gives the rules and the commands" with scenarios {
+  with_program(() => { _ = run_recorded("help", "--day 0", "?\n") })
+}

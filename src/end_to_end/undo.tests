@@ -55,3 +55,30 @@ test "neither 'home' nor his opening move is taken back" with scenarios {
     expect read_file("puri.txt") == entries
   })
 }
+
+test "undo stops at a chariot's roll, even one that his reply caused" with scenarios {
+  typed = one_per_line("pull 800; walk 500 to 6; undo; walk 600 to 4; undo; undo")
+  with_program(() => {
+    told = run_recorded("undo_stops_at_his_roll", "--day 12", typed)
+    expect told.count("so 'walk 500 to 6'\nstands.\n") == 2
+    expect told.count("You take back") == 1 and told.contains("You take back 'walk 600 to 4'.")
+  })
+}
+
+test "at the offer of the journey home, undo gets only the offer, and the file is untouched"
+    with scenarios {
+  name = "our festival at Puri.txt"
+  entries = one_per_line("""
+    Day  2 GENTLE; pull 1000 darpadalana; pull 900 darpadalana; pull 700 nandighosha
+    pull 600 taladhwaja; walk 500 to 5; walk 1200 to 6; pull 1200 taladhwaja; walk 1500 to 10
+    pull 1500 taladhwaja; pull 500 nandighosha; walk 800 to 10; pull 200 darpadalana
+    pull 800 nandighosha
+    """)
+  with_program(() => {
+    write_file(name, entries)
+    typed = one_per_line("undo; moves; dance; quit")
+    told = run_recorded("undo_at_the_offer", "--keep '{name}'", typed, kept: name)
+    expect told.contains("Type 'home' for the journey home, or 'quit'.\n".repeat(4))
+    expect read_file(name) == entries
+  })
+}
