@@ -1,5 +1,4 @@
-import random
-import ./positions { both_at, played }
+import ./positions { played, random_turns, two_ropes_together }
 
 expect parse(each("walk 1500 to 5", "  W 1,500\t5 ", "Walk 1500 to post 5")) == :order(:walk(15, 5))
 expect parse(each("pull 800", "p 800")) == :order(:pull(8, none))
@@ -23,22 +22,18 @@ expect parse("pull {each("+", "0")}{each("1100", "1,100")}") == :order(:pull(11,
 expect parse("walk 300 1 post") fails :unknown_command
 
 test "where two ropes lie, the player has to choose" {
-  start = both_at([5, 5, 5, 5, 5, 5, 5, 5, 5, 5, 5, 5, 1])
-  game = played(start, [(20, :pull(:nandighosha)), (2, :walk(6))])
+  game = played(two_ropes_together(), [(2, :walk(6))])
   expect Order.pull(8, none).as_move(game) fails :which_rope
   expect Order.pull(8, :nandighosha).as_move(game) == Move { group: 6, action: :pull(:nandighosha) }
 }
 
 test "every legal move can be typed" (yours: [Post; 13], his: [Post; 13], seed: u32) {
-  var game = Game.new(yours, his), rng = random.new(seed)
-  while rng.choice(game.legal_moves()) is some(move) {
+  for (game, move) in random_turns(Game.new(yours, his), seed) {
     if game.turn is :you {
       for line in [spelling(game, move), full_spelling(game, move)] {
         expect parse(line) is :order(order) and order.as_move(game) == move
       }
     }
-
-    game.play(move)
   }
 }
 

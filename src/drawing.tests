@@ -1,4 +1,4 @@
-import ./positions { both_at, everyone_at, played }
+import ./positions { both_at, everyone_at, played, random_turns }
 
 fn pins_in(lines: [Text]) -> Int {
   marks = lines.join("").char_list().filter(mark => 0x2800 <= Int(mark) <= 0x28ff)
@@ -14,8 +14,8 @@ fn at_post(lines: [Text], post: Int) -> List<Text> {
 }
 
 fn after_random_moves(start: Game, moves: u8, seed: u32) -> Game {
-  var game = start, rng = random.new(seed)
-  for _ in 0..moves % 80 { game.play(rng.choice(game.legal_moves()) else break) }
+  var game = start
+  for (_, move) in random_turns(start, seed).first_items(moves % 80) { game.play(move) }
   game
 }
 

@@ -1,5 +1,5 @@
 import random
-import ./positions { everyone_at, move_of, played }
+import ./positions { everyone_at, move_of, played, random_move }
 
 fn Game.why_not(self, hundreds: Int, action: Action) -> Refusal? {
   @refusal(move_of(self, hundreds, action))
@@ -124,7 +124,7 @@ test "any game agrees with the paper model, and ends at the temple" (
     expected = model.moves()
     expect moves.size == expected.size and expected.all(move => moves.has(move))
 
-    move = rng.choice(moves) else panic("there's no move")
+    move = random_move(game, edit rng)
     game.play(move)
     model.play(move)
     expect [100 * game.score(:you), 100 * game.score(:rival)] == model.happy
@@ -142,7 +142,8 @@ test "with places changed, each can play as the other did, and gets the other's 
   var out = Game.new(yours, his), rng = random.new(seed)
   var home = out.with_places_changed()
   expect home == Game.new(his, yours, :rival) and home.turn is :rival
-  while rng.choice(out.legal_moves()) is some(move) {
+  while not out.is_over() {
+    move = random_move(out, edit rng)
     expect home.legal_moves().size == out.legal_moves().size
     home.play(move_of(home, out.groups[move.group].hundreds, move.action))
     out.play(move)

@@ -1,7 +1,7 @@
 import random
 import tasks
 import ./game { Action }
-import ./positions { both_at, everyone_at, move_of, played }
+import ./positions { both_at, everyone_at, move_of, played, random_move, random_turns }
 import ./setup { deal }
 
 // A search that skips nothing.
@@ -17,19 +17,13 @@ fn minimax_after(game: Game, move: Move, steward: Steward, depth: Int) -> Int {
   minimax(next, steward, depth - if is_other_skipped { 2 } else { 1 })
 }
 
-fn any_move(game: Game, edit rng: random.Rng) -> Move {
-  rng.choice(game.legal_moves()) else panic("there's no move")
-}
-
 test "skipping moves never costs him the best one" {
   day = each(u32(1), 2, 3)
-  var game = deal(day), rng = random.new(day)
-  while best_move(game, 3) is some(best) {
+  for (game, _) in random_turns(deal(day), day) {
+    best = best_move(game, 3) else panic("there's no move")
     if game.legal_moves().size <= 20 {
       expect minimax_after(game, best, game.turn, 3) == minimax(game, game.turn, 3)
     }
-
-    game = game.after(any_move(game, edit rng))
   }
 }
 
@@ -39,9 +33,8 @@ test "of equally good moves, he takes the one that looks best at once, and then 
   (depth, most_moves) = each((2, 60), (4, 10), (6, 5))
   var compared = 0
   for day in 0..30 {
-    var game = deal(u32(day)), rng = random.new(day)
-    while not game.is_over() {
-      next = game.after(any_move(game, edit rng))
+    for (game, played_there) in random_turns(deal(u32(day)), day) {
+      next = game.after(played_there)
       if max(game.legal_moves().size, next.legal_moves().size) <= most_moves {
         ranked = game.legal_moves().sorted_by(
           move => (
@@ -52,8 +45,6 @@ test "of equally good moves, he takes the one that looks best at once, and then 
         expect best_move(game, depth) == ranked[0]
         compared += 1
       }
-
-      game = next
     }
   }
 
@@ -64,7 +55,7 @@ test "even when he's gentle, he beats a steward who moves at random" {
   day = each(0..10)
   var game = deal(u32(day)), rng = random.new(day)
   while best_move(game, Skill.gentle.depth) is some(best) {
-    game = game.after(if game.turn is :rival { best } else { any_move(game, edit rng) })
+    game = game.after(if game.turn is :rival { best } else { random_move(game, edit rng) })
   }
 
   expect game.is_over() and game.leader() == :rival

@@ -1,17 +1,24 @@
 import random
 import ./pilgrims { Steward }
-import ./positions { both_at, everyone_at, played }
+import ./positions { both_at, everyone_at, played, random_move, random_turns, two_ropes_together }
+
+fn session_at(game: Game, skill: Skill = :gentle) -> Session {
+  Session { ..Session.new(0, skill), game }
+}
 
 fn Session.answer(edit self, line: Str) -> Text { @respond(line).join(" ") }
+
+fn Session.random_order(self, edit rng: random.Rng) -> Text {
+  commands.spelling(@game, random_move(@game, edit rng))
+}
 
 // Plays the rest of this journey at random.
 fn Session.play_out(edit self, edit rng: random.Rng) -> List<Text> {
   var lines = List<Text>()
   while not @game.is_over() {
     expect @game.turn is :you and not @is_over()
-    move = rng.choice(@game.legal_moves()) else panic("there's no move")
     lines += @respond("moves")
-    lines += @respond(commands.spelling(@game, move))
+    lines += @respond(@random_order(edit rng))
   }
 
   lines
@@ -75,7 +82,7 @@ test "a move that isn't allowed is explained, and costs nothing" {
     ("walk 200 9", "at post 9 already"),
     ("walk 250 9", "Name a group by its size"),
   )
-  var session = Session { ..Session.new(0, :gentle), game: everyone_at(9) }
+  var session = session_at(everyone_at(9))
   expect session.answer(line).contains(explanation)
   expect session.game == everyone_at(9) and not session.is_over()
 }
@@ -89,16 +96,14 @@ test "a move that earlier moves have ruled out is explained, and costs nothing" 
     ("pull 800", "Two chariots' ropes lie there."),
     ("pull 800 d", "Your 800 can't reach the rope from post 5."),
   )
-  start = both_at([5, 5, 5, 5, 5, 5, 5, 5, 5, 5, 5, 5, 1])
-  game = played(start, [
-    (20, :pull(:nandighosha)),
+  game = played(two_ropes_together(), [
     (2, :walk(6)),
     (3, :pull(:taladhwaja)),
     (3, :walk(6)),
     (2, :walk(6)),
     (4, :walk(6)),
   ])
-  var session = Session { ..Session.new(0, :gentle), game }
+  var session = session_at(game)
   expect session.answer(line).starts_with(explanation)
   expect session.game == game
 }
@@ -122,7 +127,7 @@ test "a stray comma between digits is refused, and costs nothing" {
 test "a move is answered by the new road, both stewards' news, his apology and the next prompt" {
   start = both_at([5, 5, 0, 0, 5, 0, 0, 0, 0, 12, 12, 12, 7])
   game = played(start, [(6, :pull(:taladhwaja)), (6, :pull(:taladhwaja))])
-  var session = Session { ..Session.new(0, :gentle), game }
+  var session = session_at(game)
   lines = session.respond("walk 2000 to 6")
   road = drawing.picture(session.game, :out)
   expect lines[1..][..road.size] == road
@@ -145,10 +150,8 @@ test "a move is answered by the new road, both stewards' news, his apology and t
 test "the prompt names each group that can pull, once" {
   start = both_at([5, 0, 0, 0, 0, 0, 0, 0, 0, 3, 0, 0, 1])
   game = played(start, [(20, :pull(:nandighosha)), (3, :walk(1))])
-  session = Session.new(0, :gentle)
-  expect Session { ..session, game }.prompt() == ["Your move. Ready to pull: 200, 1100."]
-  expect Session { ..session, game: everyone_at(9) }.prompt()
-    == ["Your move. Nobody of yours is ready to pull."]
+  expect session_at(game).prompt() == ["Your move. Ready to pull: 200, 1100."]
+  expect session_at(everyone_at(9)).prompt() == ["Your move. Nobody of yours is ready to pull."]
 }
 
 test "the prompt doesn't say that a group which holds a rope isn't at one" {
@@ -161,7 +164,7 @@ test "the prompt doesn't say that a group which holds a rope isn't at one" {
 test "all through a game, the prompt names exactly those who may pull" (day: u32, seed: u32) {
   var session = Session.new(day, :gentle), rng = random.new(seed)
   var told = session.opening().join(" ")
-  while rng.choice(session.game.legal_moves()) is some(move) {
+  while not session.game.is_over() {
     game = session.game
     ready = game.groups
       .filter(group => group.steward is :you and group.status is :waiting(_))
@@ -174,7 +177,7 @@ test "all through a game, the prompt names exactly those who may pull" (day: u32
     }
 
     expect told.cut_text("Your move. ").1 == expected
-    told = session.answer(commands.spelling(game, move))
+    told = session.answer(session.random_order(edit rng))
   }
 }
 
@@ -256,7 +259,7 @@ test "a move stands if it rolled a chariot, or if his reply did" {
     ("p 2000", "pull 2000 taladhwaja", "Your 2,000"),
     ("p 200", "pull 200 taladhwaja", "Madhab Babu's"),
   )
-  var session = Session { ..Session.new(0, :gentle), game: everyone_at(5) }
+  var session = session_at(everyone_at(5))
   news = session.respond(line).first_where(told => told.contains("Gongs"))
   expect news?.starts_with(roller) == true
 
@@ -278,8 +281,8 @@ test "all through a festival, undo goes back a move at a time, as far as the las
       expect session == (earlier.pop() else before)
       expect session.game.road == before.game.road
       expect Steward.all.all(side => session.game.score(side) == before.game.score(side))
-    } else if rng.choice(session.game.legal_moves()) is some(move) {
-      told = session.answer(commands.spelling(session.game, move))
+    } else if not session.game.is_over() {
+      told = session.answer(session.random_order(edit rng))
       if told.contains("retire") { earlier.clear() } else { earlier.push(before) }
     } else {
       _ = session.respond("home")
@@ -352,7 +355,7 @@ fn down_to_your_last_group(day: u32) -> (Game, Move)? {
 test "once all your pilgrims have had a rope, he brings the chariots home" {
   for day in 0..200 {
     (game, last) = down_to_your_last_group(u32(day)) else continue
-    var session = Session { ..Session.new(0, :gentle), game }
+    var session = session_at(game)
     told = session.answer(commands.spelling(game, last))
     expect session.game.is_over() and told.contains("You gave 11,200 pilgrims a turn")
 
@@ -368,20 +371,11 @@ test "once all your pilgrims have had a rope, he brings the chariots home" {
 // The player's turns in a few random games, wherever both sides have so few moves that even the
 // deepest search is quick.
 fn endgames() -> List<(Game, Move)> {
-  var found = List<(Game, Move)>()
-  for day in 0..40 {
-    var game = setup.deal(u32(day)), rng = random.new(day)
-    while rng.choice(game.legal_moves()) is some(move) {
-      next = game.after(move)
-      if game.turn is :you and game.legal_moves().size + next.legal_moves().size <= 14 {
-        found.push((game, move))
-      }
-
-      game = next
-    }
-  }
-
-  found
+  var turns = List<(Game, Move)>()
+  for day in 0..40 { turns += random_turns(setup.deal(u32(day)), day) }
+  turns.filter(((game, move)) => {
+    game.turn is :you and game.legal_moves().size + game.after(move).legal_moves().size <= 14
+  })
 }
 
 fn after_replies(start: Game, depth: Int) -> Game {
@@ -396,7 +390,7 @@ test "each rival looks as far ahead as README.md says" {
   (skill, depth) = each((Skill.gentle, 2), (Skill.shrewd, 4), (Skill.masterly, 6))
   var lookalikes = [1, 2, 3, 4, 5, 6].filter(other => other != depth)
   for (game, move) in endgames() {
-    var session = Session { ..Session.new(0, skill), game }
+    var session = session_at(game, skill)
     _ = session.respond(commands.spelling(game, move))
     expect session.game == after_replies(game.after(move), depth)
 
@@ -411,7 +405,7 @@ test "a hint is the shrewd rival's move, whichever rival is playing" {
   skill = each(Skill.all)
   var lookalikes: List<Int> = [1, 2, 3, 5, 6]
   for (game, _) in endgames() {
-    var session = Session { ..Session.new(0, skill), game }
+    var session = session_at(game, skill)
     best = search.best_move(game, 4) else panic("there's no move")
     expect session.answer("hint").ends_with("I should {commands.spelling(game, best)}.\"")
 

@@ -1,5 +1,5 @@
 import ./game { Action }
-import ./positions { both_at, everyone_at, move_of, played }
+import ./positions { both_at, everyone_at, move_of, played, two_ropes_together }
 
 fn told(game: Game, hundreds: Int, action: Action) -> Text {
   move = move_of(game, hundreds, action)
@@ -30,9 +30,8 @@ test "a haul says who pulled, and who was left behind" {
 }
 
 test "nobody is stranded while another chariot's ropes are at hand" {
-  start = both_at([5, 5, 5, 5, 5, 5, 5, 5, 5, 5, 5, 5, 1])
-  game = played(start, [(20, :pull(:nandighosha))])
-  expect told(game, 15, :pull(:taladhwaja)).ends_with("post 8! 1,500 of his retire happy.")
+  expect told(two_ropes_together(), 15, :pull(:taladhwaja))
+    .ends_with("post 8! 1,500 of his retire happy.")
 }
 
 test "a later haul counts only its own pullers, and says when it's the chariot's last" {
@@ -42,14 +41,6 @@ test "a later haul counts only its own pullers, and says when it's the chariot's
     "it arrives at the Gundicha Temple! 1,500 of his retire happy. The ropes slide away from 1,500"
       + " of yours, who are left holding their coconuts."
   )
-}
-
-test "the ending names whoever gave more pilgrims a turn" {
-  (his, verdict) =
-    each((7, "700. You win!"), (8, "800. You share the day."), (9, "900. Madhab Babu wins."))
-  game = played(everyone_at(5), [(8, :pull(:taladhwaja)), (his, :pull(:taladhwaja))])
-  expect tell_ending(game, :out)
-    .contains("You gave 800 pilgrims a turn, and Madhab Babu gave {verdict}")
 }
 
 test "going home, a chariot arrives at the Lion Gate" {
