@@ -1,51 +1,17 @@
 // A festival as a conversation: it takes a line from the player, and returns the lines to print.
-import unicode/wrapping
+import ./advice
 import ./commands { Order }
 import ./drawing
+import ./endings { ending, farewell, offer }
 import ./festival { Journey }
 import ./game { Game, Move, is_fresh_start, most_moves_left, moves_run_out }
+import ./help
 import ./manners { Manners }
 import ./names
+import ./page { paragraphs, spoken, wrapped }
 import ./search { Skill }
 import ./setup
 import ./story
-
-const how_to_move = """
-    walk 800 to 5   walks your group of 800 to post 5 (or: w 800 5)
-    pull 800        hands it a rope, if one (~~~) lies at its post (or: p 800)
-    moves, hint, undo, road, help, quit
-  """
-
-const rules = """
-  Give more pilgrims a turn than your rival before all three chariots arrive.
-  On your move, walk one group or hand it a rope. You can't pass.
-
-  ROPES lie along the two posts ahead of a chariot. A group that takes one holds
-  on until the chariot has the hands it needs, from either side. Then it rolls
-  four posts, or as far as the road's end, and takes its ropes with it. Everyone
-  who pulled retires and counts, however many more than enough there were. Where
-  two chariots' ropes meet, say which: pull 800 nandighosha (or: p 800 n).
-
-  WALKS are up to 3 posts for 200 to 500 pilgrims, 2 posts for 600 to 1,000, and
-  1 post for larger crowds. A group walks either way, but only toward a rope, and
-  never past the last. Then it's marked ‹ or ›, and can't turn round until some
-  chariot rolls.
-
-  CUNNING: a crowd needs one move to reach a rope and another to take it. In
-  between, a small party can finish the haul. Or wait where the ropes will be
-  next, and let your rival's crowds bring them to you.
-
-  A SLIP can be mended: 'undo' (or: u) takes back your last move and his reply.
-  Type it again for the move before that. Chariots only move forward, so once
-  one has rolled, all the moves so far have to stand.
-
-  THE FESTIVAL is two journeys. Once the chariots have arrived, type 'home' for
-  the second. All groups wait afresh, you change places with your rival, and he
-  moves first. The higher total over both journeys wins the festival. To play it
-  over several sittings, start the program with --keep FILE.
-  """
-
-const offer = "Type 'home' for the journey home, or 'quit'."
 
 // All that a move and his reply can change, as it was before them.
 type Checkpoint { game: Game, manners: Manners }
@@ -102,17 +68,7 @@ fn Session.title(self) -> List<Text> {
 }
 
 pub fn Session.opening(self) -> List<Text> {
-  welcome = "You and {names.rival} are rival stewards. A chariot rolls once it has enough hands,"
-    + " from either side, and takes its ropes with it. Whoever has given more pilgrims a turn when"
-    + " all three arrive wins."
-  paragraphs([
-    @title(),
-    drawing.picture(@game, @journey),
-    wrapped(welcome),
-    verbatim(how_to_move),
-    spoken(manners.greeting),
-    @prompt(),
-  ])
+  paragraphs([@title(), drawing.picture(@game, @journey), help.welcome(), @prompt()])
 }
 
 // How a later sitting begins.
@@ -200,10 +156,10 @@ pub fn Session.respond(edit self, line: Str) -> List<Text> uses nothing {
     :order(order) => @obey(order)
     :undo => @take_back()
     :home => @go_home()
-    :moves => choices(@game)
-    :hint => wrapped(hint(@game))
+    :moves => advice.choices(@game)
+    :hint => advice.hint(@game)
     :road => paragraphs([drawing.picture(@game, @journey), @prompt()])
-    :help => paragraphs([verbatim(rules), verbatim(how_to_move)])
+    :help => help.in_full()
     :quit => @leave()
   }
 }
@@ -214,16 +170,7 @@ spec fn has_only_moved_forward(before: Game, after: Game) -> Bool {
 
 pub fn Session.leave(edit self) -> List<Text> {
   @has_left = true
-  if @file_name is some(name) {
-    // The name isn't wrapped as other words are, since that could change the spaces in it.
-    farewell = "{names.rival} bows, and will keep your place. To go on, use --keep"
-    whole = "{farewell} {name}."
-    return if whole.char_count() <= drawing.page_width { [whole] } else { [farewell, "{name}."] }
-  }
-
-  wrapped(
-    "{names.rival} bows, and will see the chariots home. To play this road again, use --day {@day}."
-  )
+  farewell(@day, @file_name)
 }
 
 // The road is printed before the news, so that the news is still in view on a short screen.
@@ -328,74 +275,6 @@ fn Session.closing(self) -> List<Text> {
   if @is_between_journeys() { lines + paragraphs([@prompt()]) } else { lines }
 }
 
-fn ending(game: Game, journey: Journey) -> List<Text> {
-  wrapped(story.tell_ending(game, journey))
-    + spoken(manners.last_word(journey.leader(game), journey))
-}
-
 fn Session.prompt(self) -> List<Text> {
-  if @is_between_journeys() { return wrapped(offer) }
-
-  var sizes = List<Text>()
-  for move in @game.legal_moves() {
-    if move.action is :pull(_) {
-      sizes.push_unique("{100 * @game.groups[move.group].hundreds}")
-    }
-  }
-
-  if sizes.is_empty() {
-    return wrapped("Your move. Nobody of yours is ready to pull.")
-  }
-
-  wrapped("Your move. Ready to pull: {sizes.join(", ")}.")
-}
-
-// A line for each group that can move.
-fn choices(game: Game) -> List<Text> {
-  var lines = List<Text>()
-  for id, group in game.groups {
-    var options = List<Text>(), posts = List<Text>()
-    for move in game.moves_of(id) {
-      match move.action {
-        :pull(chariot) => options.push("pull {chariot.title}")
-        :walk(post) => posts.push("{post}")
-      }
-    }
-
-    if not posts.is_empty() { options.push("walk to {posts.join(" ")}") }
-    if options.is_empty() { continue }
-    place = "{"{100 * group.hundreds}".pad_start(5)} at post {group.post}:"
-    lines.push(place.pad_end(18) + options.join(", "))
-  }
-
-  lines
-}
-
-fn hint(game: Game) -> Text {
-  claim before commands.spelling(_, move) { search.best_move(game, 4) returned some(move) }
-
-  move = search.best_move(game, Skill.shrewd.depth) else panic("there's always a move")
-  "{names.rival} lowers his voice. \"In your place, I should {commands.spelling(game, move)}.\""
-}
-
-fn spoken(words: Str) -> List<Text> {
-  indent = "    "
-  wrapped("{names.rival}: \"{words}\"", drawing.page_width - indent.size).map(line => indent + line)
-}
-
-fn wrapped(text: Str, width: Int = drawing.page_width) -> List<Text> {
-  wrapping.at_spaces(text, F64(width), word => F64(word.char_count()))
-}
-
-fn verbatim(text: Str) -> List<Text> { text.lines().map(line => "{line}") }
-
-// Puts a blank line before each.
-fn paragraphs(parts: [List<Text>]) -> List<Text> {
-  var lines = List<Text>()
-  for part in parts {
-    lines.push("")
-    lines.extend(part)
-  }
-
-  lines
+  if @is_between_journeys() { wrapped(offer) } else { advice.prompt(@game) }
 }

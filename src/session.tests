@@ -47,33 +47,6 @@ test "each journey ends with a verdict, in lines that fit the screen" (day: u32,
   expect lines.filter(line => line.char_count() >= 80 or line.contains("\n")) == []
 }
 
-test "the verdict and his last word are both for whoever gave more pilgrims a turn" {
-  (his, verdict, last_word) = each(
-    (7, "700. You win!", "I apologize for having been so much in your way."),
-    (8, "800. You share the day.", "Level! Then neither of us need apologize."),
-    (9, "900. Madhab Babu wins.", "I am mortified."),
-  )
-  game = played(everyone_at(5), [(8, :pull(:taladhwaja)), (his, :pull(:taladhwaja))])
-  told = ending(game, :out).join(" ")
-  expect told.contains("You gave 800 pilgrims a turn, and Madhab Babu gave {verdict}")
-  expect told.contains("Madhab Babu: \"{last_word}")
-}
-
-test "the festival goes to the higher total, whoever did better going home" {
-  (his, verdict, last_word) = each(
-    (7, "1,400. You win the festival!", "I apologize for having been so much in your way."),
-    (8, "1,500. You share the festival.", "Level! Then neither of us need apologize."),
-    (9, "1,600. Madhab Babu wins the festival.", "I am mortified. Come next year, and give me"),
-  )
-  first = played(everyone_at(3), [(9, :pull(:darpadalana)), (7, :pull(:darpadalana))])
-  second = played(everyone_at(3), [(6, :pull(:darpadalana)), (his, :pull(:darpadalana))])
-  (out, home) = each((first, second), (second, first))
-  told = ending(home, :home(out)).join(" ")
-  expect told.contains("Over both journeys you gave 1,500, and he gave {verdict}")
-  expect told.contains("is promised another chance next year.")
-  expect told.contains("Madhab Babu: \"{last_word}")
-}
-
 test "a move that isn't allowed is explained, and costs nothing" {
   (line, explanation) = each(
     ("pull 800", "Your 800 can't reach the rope from post 9."),
@@ -147,13 +120,6 @@ test "a move is answered by the new road, both stewards' news, his apology and t
   ]
 }
 
-test "the prompt names each group that can pull, once" {
-  start = both_at([5, 0, 0, 0, 0, 0, 0, 0, 0, 3, 0, 0, 1])
-  game = played(start, [(20, :pull(:nandighosha)), (3, :walk(1))])
-  expect session_at(game).prompt() == ["Your move. Ready to pull: 200, 1100."]
-  expect session_at(everyone_at(9)).prompt() == ["Your move. Nobody of yours is ready to pull."]
-}
-
 test "the prompt doesn't say that a group which holds a rope isn't at one" {
   var session = Session.new(1420, :shrewd)
   told = session.answer("pull 1000")
@@ -183,7 +149,7 @@ test "all through a game, the prompt names exactly those who may pull" (day: u32
 
 test "each question gets its own answer, by any of its names" {
   var session = Session.new(1, :gentle)
-  expect session.respond(each("moves", "m")) == choices(session.game)
+  expect session.respond(each("moves", "m")) == advice.choices(session.game)
   expect session.answer(each("road", "r", ""))
     .contains(drawing.picture(session.game, :out).join(" "))
   expect session.answer(each("help", "?")).contains("On your move, walk one group")
@@ -326,10 +292,6 @@ test "a session plays the day that it was asked for" (day: u32) {
   session = Session.new(day, :gentle)
   expect session.game == setup.deal(day) and session.manners == Manners.new(day)
 }
-
-expect choices(played(everyone_at(5), [(2, :pull(:taladhwaja)), (2, :walk(6))])).size == 12
-expect choices(everyone_at(5))[0] == "  200 at post 5:  pull Taladhwaja, walk to 2 3 4 6"
-expect choices(everyone_at(12))[12] == " 2000 at post 12: walk to 11"
 
 // You take the smallest pull that's going, and he dawdles, until your last group is at a rope.
 fn down_to_your_last_group(day: u32) -> (Game, Move)? {
