@@ -140,7 +140,7 @@ to take the first on his list. That the list begins with those that look best at
 - With a file, a line that changes that list gets no answer until a save has succeeded, and no other
   line causes a save (src/main.stet, src/keeping.stet). What a save writes is only tested.
 - A file is only accepted if every line after its first was played, as a move or `home`
-  (src/diary.stet).
+  (src/history_text.stet).
 
 The compiler checks that dealing a numbered day, working out the answer to a line and replaying saved
 moves use no clock, random source or file, so nothing after setup is left to luck.

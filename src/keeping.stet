@@ -1,4 +1,4 @@
-// The file that --keep names, which holds a festival's diary.
+// The file that --keep names, which holds the player's history, as history_text.stet writes it.
 import io
 
 // `contents` is what the file held when this sitting last read or saved it.

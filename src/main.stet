@@ -1,9 +1,9 @@
 import cli
 import io
-import ./diary
+import ./history_text
 import ./keeping { KeptFile }
 import ./search { Skill }
-import ./session { Session }
+import ./session { Session, is_one_line_longer }
 
 // A Turn at the Rope: give more of your pilgrims a pull than your rival does.
 data Options {
@@ -39,7 +39,7 @@ fn main() -> u8 {
   keep_festival(options, file) catch e {
     match e {
       io.Error(failure) => complain("can't use {file.text()}: {failure.reason}")
-      diary.Flaw(flaw) => complain("can't use {file.text()}: {flaw.message()}")
+      history_text.Flaw(flaw) => complain("can't use {file.text()}: {flaw.message()}")
       Disagreement(found) => complain("can't use {file.text()}: it's for {found.option}")
     }
   }
@@ -59,11 +59,11 @@ fn keep_festival(options: Options, file: cli.File) -> u8 {
     return converse(
       session,
       session.opening(),
-      KeptFile.create(file.path(), diary.heading(session)),
+      KeptFile.create(file.path(), history_text.heading(session)),
     )
   }
 
-  session = diary.replay(kept.contents.utf8_lossy()).kept_as(file.text())
+  session = history_text.replay(kept.contents.utf8_lossy()).kept_as(file.text())
   if options.day is some(day) and day != session.day {
     fail Disagreement { option: "--day {session.day}" }
   }
@@ -94,13 +94,16 @@ fn converse(take session: Session, opening: [Text], take kept: KeptFile?) -> u8 
 }
 
 fn answer(edit session: Session, line: Str, edit kept: KeptFile?) {
-  // Whatever the line adds to the diary or takes back is saved, and nothing is printed until then.
-  claim if succeeds and old kept is not none and session.entries != old session.entries {
-    if session.entries.size < old session.entries.size {
+  // Whatever the line adds to the history or takes back is saved, and nothing is printed until
+  // then.
+  claim if succeeds and old kept is not none and session.history != old session.history {
+    if session.history.size < old session.history.size {
       KeptFile.remove_last_line returned _
-        and session.entries == (old session.entries)[..old session.entries.size - 1]
+        and session.history == (old session.history)[..old session.history.size - 1]
     } else {
-      any KeptFile.add(_, entry) returned _ { session.entries == old session.entries + [entry] }
+      any KeptFile.add(_, entry) returned _ {
+        is_one_line_longer(session.history, old session.history, entry)
+      }
     }
   }
 
@@ -109,16 +112,18 @@ fn answer(edit session: Session, line: Str, edit kept: KeptFile?) {
   claim if fails { Console.print never called }
 
   // Nothing else is saved or removed.
-  claim KeptFile.add.calls.size <= max(session.entries.size - old session.entries.size, 0)
+  claim KeptFile.add.calls.size <= max(session.history.size - old session.history.size, 0)
   claim KeptFile.remove_last_line.calls.size
-    <= max(old session.entries.size - session.entries.size, 0)
+    <= max(old session.history.size - session.history.size, 0)
 
-  saved = session.entries.size
-  news = session.respond(line)
+  response = session.respond(line)
   if edit kept is some(file) {
-    if session.entries.get(saved) is some(entry) { file.add(entry) }
-    if session.entries.size < saved { file.remove_last_line() }
+    match response.change {
+      some(:added(entry)) => file.add(entry)
+      some(:removed_last) => file.remove_last_line()
+      none => {}
+    }
   }
 
-  print_all(news)
+  print_all(response.lines)
 }

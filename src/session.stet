@@ -1,4 +1,6 @@
 // A festival as a conversation: it takes a line from the player, and returns the lines to print.
+part history
+
 import ./advice
 import ./commands { Order }
 import ./drawing
@@ -13,10 +15,6 @@ import ./search { Skill }
 import ./setup
 import ./story
 
-// All that a move and his reply can change, as it was before them.
-type Checkpoint { game: Game, manners: Manners }
-  claim @game.turn is :you
-
 pub type Session {
   game: Game,
   journey: Journey = :out,
@@ -25,32 +23,15 @@ pub type Session {
   manners: Manners,
   has_left: Bool = false,
   file_name: Text? = none,
-
-  // The player's moves so far and any `home`, each as a line that would play it again.
-  pub readonly entries: List<Text> = [],
-
-  // One for each of the player's moves on this journey, so that taking one back needs no search.
-  checkpoints: List<Checkpoint> = [],
+  pub readonly history: List<Entry> = [],
 }
-  claim @checkpoints.size <= @entries.size
 
-// Says whether this is that session with one more move, which is the next to be taken back.
-spec fn Session.is_one_move_after(self, earlier: Session) -> Bool {
-  @entries.size == earlier.entries.size + 1
-    and @checkpoints
-      == earlier.checkpoints + [Checkpoint { game: earlier.game, manners: earlier.manners }]
-    and earlier == Session {
-      ..self,
-      game: earlier.game,
-      manners: earlier.manners,
-      entries: @entries[..@entries.size - 1],
-      checkpoints: earlier.checkpoints,
-    }
-}
+// The lines to print, and what became of the history, for whoever keeps a copy of it.
+pub data Response { lines: List<Text>, change: Change? = none }
 
 pub fn Session.new(day: u32, skill: Skill) -> Session {
   claim is_fresh_start(result.game, :you) and result.skill == skill
-  claim result.checkpoints == []
+  claim result.history == []
 
   Session { game: setup.deal(day), day, skill, manners: Manners.new(day) }
 }
@@ -77,7 +58,7 @@ pub fn Session.reopening(self) -> List<Text> {
 }
 
 // It uses no port, so nothing after setup can depend on luck or on the clock.
-pub fn Session.respond(edit self, line: Str) -> List<Text> uses nothing {
+pub fn Session.respond(edit self, line: Str) -> Response uses nothing {
   // The rival always finishes moving, so the player is never asked to move out of turn.
   claim if (old @game).turn is :you { @game.turn is :you or @game.is_over() }
   claim @skill == old @skill and @day == old @day
@@ -118,15 +99,18 @@ pub fn Session.respond(edit self, line: Str) -> List<Text> uses nothing {
 
   // A line adds one entry, takes one back, or changes nothing that a later sitting would need.
   claim if @journey != old @journey {
-    @entries == old @entries + ["home"] and @checkpoints == []
+    @history == old @history + [Entry.home]
   } else if commands.parse(line) returned :undo {
     self == old self or (old self).is_one_move_after(self)
   } else if @game != old @game {
-    @is_one_move_after(old self)
-      and any commands.full_spelling(_, _) returned entry { @entries == old @entries + [entry] }
+    @is_one_move_after(old self) and any commands.full_spelling(_, _) returned spelling {
+      @history.last() is some(:move(entered, _)) and entered == spelling
+    }
   } else {
     self == Session { ..old self, has_left: @has_left }
   }
+
+  claim is_what_changed(result.change, old @history, @history)
 
   // Unless a chariot has rolled, `undo` leaves no trace of the last move. It never waits for him.
   claim if commands.parse(line) returned :undo and not (old @game).is_over() {
@@ -148,21 +132,23 @@ pub fn Session.respond(edit self, line: Str) -> List<Text> uses nothing {
   claim before Session.go_home(_) { commands.parse(line) returned :home }
 
   command = commands.parse(line) catch mistake {
-    return wrapped(if @is_between_journeys() { offer } else { mistake.message })
+    return only_say(if @is_between_journeys() { offer } else { mistake.message })
   }
 
   match command {
-    :order(_) | :undo | :moves | :hint if @is_between_journeys() => wrapped(offer)
+    :order(_) | :undo | :moves | :hint if @is_between_journeys() => only_say(offer)
     :order(order) => @obey(order)
     :undo => @take_back()
     :home => @go_home()
-    :moves => advice.choices(@game)
-    :hint => advice.hint(@game)
-    :road => paragraphs([drawing.picture(@game, @journey), @prompt()])
-    :help => help.in_full()
-    :quit => @leave()
+    :moves => Response { lines: advice.choices(@game) }
+    :hint => Response { lines: advice.hint(@game) }
+    :road => Response { lines: paragraphs([drawing.picture(@game, @journey), @prompt()]) }
+    :help => Response { lines: help.in_full() }
+    :quit => Response { lines: @leave() }
   }
 }
+
+fn only_say(text: Str) -> Response { Response { lines: wrapped(text) } }
 
 spec fn has_only_moved_forward(before: Game, after: Game) -> Bool {
   every index in 0..3 { before.road.posts[index] <= after.road.posts[index] }
@@ -174,7 +160,7 @@ pub fn Session.leave(edit self) -> List<Text> {
 }
 
 // The road is printed before the news, so that the news is still in view on a short screen.
-fn Session.obey(edit self, order: Order) -> List<Text> {
+fn Session.obey(edit self, order: Order) -> Response {
   claim if (old @game).turn is :you { @game.turn is :you or @game.is_over() }
   claim if Game.play returned _ { most_moves_left(@game) < most_moves_left(old @game) }
   claim Game.play returned _ or self == old self
@@ -182,56 +168,60 @@ fn Session.obey(edit self, order: Order) -> List<Text> {
   claim has_only_moved_forward(old @game, @game)
 
   // The entry is the move that was ordered, spelled in full.
-  claim not Game.play returned _
-    or any commands.full_spelling(_, _) returned entry { @entries == old @entries + [entry] }
+  claim not Game.play returned _ or any commands.full_spelling(_, _) returned spelling {
+    @history.last() is some(:move(entered, _)) and entered == spelling
+  }
 
   claim before commands.full_spelling(position, move) {
     position == old @game and Order.as_move(_, position) returned move
   }
 
-  move = order.as_move(@game) catch mistake { return wrapped(mistake.message) }
-  entry = commands.full_spelling(@game, move)
-  checkpoint = Checkpoint { game: @game, manners: @manners }
+  move = order.as_move(@game) catch mistake { return only_say(mistake.message) }
+  entry =
+    Entry.move(commands.full_spelling(@game, move), Checkpoint { game: @game, manners: @manners })
   var news = @play(move) catch refusal {
-    return wrapped(story.tell_refusal(@game.groups[move.group], refusal))
+    return only_say(story.tell_refusal(@game.groups[move.group], refusal))
   }
 
-  @entries.push(entry)
-  @checkpoints.push(checkpoint)
+  change = @enter(entry)
   news += @let_him_move()
-  paragraphs([drawing.picture(@game, @journey), news, @closing()])
+  Response { lines: paragraphs([drawing.picture(@game, @journey), news, @closing()]), change }
 }
 
-fn Session.take_back(edit self) -> List<Text> {
-  checkpoint = @checkpoints.last() else return wrapped("There's no move to take back.")
-  entry = @entries.last() else panic("each checkpoint has an entry")
-  if checkpoint.game.road != @game.road {
-    return wrapped("A chariot has rolled, and chariots only move forward, so '{entry}' stands.")
+fn Session.take_back(edit self) -> Response {
+  some(:move(spelling, before)) =
+    @history.last() else return only_say("There's no move to take back.")
+  if before.game.road != @game.road {
+    return only_say("A chariot has rolled, and chariots only move forward, so '{spelling}' stands.")
   }
 
-  news = wrapped("You take back '{entry}'. {names.rival} has seen nothing.")
-  (@game, @manners) = (checkpoint.game, checkpoint.manners)
-  _ = @checkpoints.pop()
-  _ = @entries.pop()
-  paragraphs([drawing.picture(@game, @journey), news, @prompt()])
+  news = wrapped("You take back '{spelling}'. {names.rival} has seen nothing.")
+  (@game, @manners) = (before.game, before.manners)
+  _ = @history.pop()
+  Response {
+    lines: paragraphs([drawing.picture(@game, @journey), news, @prompt()]),
+    change: :removed_last,
+  }
 }
 
-fn Session.go_home(edit self) -> List<Text> {
+fn Session.go_home(edit self) -> Response {
   // He's the first to move, on this day's road with the places changed.
   claim before Session.let_him_move(session) {
     last setup.deal(old @day) returned start and session.game == start.with_places_changed()
   }
 
-  if @journey is :home(_) { return wrapped("This is the journey home.") }
-  if not @game.is_over() { return wrapped("The chariots have to arrive first.") }
+  if @journey is :home(_) { return only_say("This is the journey home.") }
+  if not @game.is_over() { return only_say("The chariots have to arrive first.") }
 
-  @entries.push("home")
-  @checkpoints.clear()
+  change = @enter(:home)
   @journey = :home(@game)
   @game = setup.deal(@day).with_places_changed()
   var news = wrapped("The chariots have been turned. You change places, and he moves first.")
   news += @let_him_move()
-  paragraphs([@title(), drawing.picture(@game, @journey), news, @closing()])
+  Response {
+    lines: paragraphs([@title(), drawing.picture(@game, @journey), news, @closing()]),
+    change,
+  }
 }
 
 fn Session.let_him_move(edit self) -> List<Text> {

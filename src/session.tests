@@ -6,7 +6,7 @@ fn session_at(game: Game, skill: Skill = :gentle) -> Session {
   Session { ..Session.new(0, skill), game }
 }
 
-fn Session.answer(edit self, line: Str) -> Text { @respond(line).join(" ") }
+fn Session.answer(edit self, line: Str) -> Text { @respond(line).lines.join(" ") }
 
 fn Session.random_order(self, edit rng: random.Rng) -> Text {
   commands.spelling(@game, random_move(@game, edit rng))
@@ -17,8 +17,8 @@ fn Session.play_out(edit self, edit rng: random.Rng) -> List<Text> {
   var lines = List<Text>()
   while not @game.is_over() {
     expect @game.turn is :you and not @is_over()
-    lines += @respond("moves")
-    lines += @respond(@random_order(edit rng))
+    lines += @respond("moves").lines
+    lines += @respond(@random_order(edit rng)).lines
   }
 
   lines
@@ -32,14 +32,14 @@ fn at_the_offer(day: u32) -> Session {
 
 test "each journey ends with a verdict, in lines that fit the screen" (day: u32, seed: u32) {
   var session = Session.new(day, :gentle), rng = random.new(seed)
-  var lines = session.opening() + session.respond("help")
+  var lines = session.opening() + session.respond("help").lines
   lines += session.play_out(edit rng)
   first = session.game
   expect lines.join(" ").count("All three chariots have arrived.") == 1
   halfway = ending(first, :out) + ["", "Type 'home' for the journey home, or 'quit'."]
   expect lines.last_items(halfway.size) == halfway and not session.is_over()
 
-  lines += session.respond("home")
+  lines += session.respond("home").lines
   lines += session.play_out(edit rng)
   expect lines.join(" ").count("All three chariots have arrived.") == 2
   closing = ending(session.game, :home(first))
@@ -101,7 +101,7 @@ test "a move is answered by the new road, both stewards' news, his apology and t
   start = both_at([5, 5, 0, 0, 5, 0, 0, 0, 0, 12, 12, 12, 7])
   game = played(start, [(6, :pull(:taladhwaja)), (6, :pull(:taladhwaja))])
   var session = session_at(game)
-  lines = session.respond("walk 2000 to 6")
+  lines = session.respond("walk 2000 to 6").lines
   road = drawing.picture(session.game, :out)
   expect lines[1..][..road.size] == road
   expect lines[1 + road.size..] == [
@@ -149,7 +149,7 @@ test "all through a game, the prompt names exactly those who may pull" (day: u32
 
 test "each question gets its own answer, by any of its names" {
   var session = Session.new(1, :gentle)
-  expect session.respond(each("moves", "m")) == advice.choices(session.game)
+  expect session.respond(each("moves", "m")).lines == advice.choices(session.game)
   expect session.answer(each("road", "r", ""))
     .contains(drawing.picture(session.game, :out).join(" "))
   expect session.answer(each("help", "?")).contains("On your move, walk one group")
@@ -162,16 +162,20 @@ test "at the offer, only help, road, quit and home get any other answer" {
   for line in [
     "moves", "m", "hint", "undo", "u", "pull 800", "w 200 5", "w 250 5", "dance", "home now",
   ] {
-    expect session.respond(line) == [offer]
+    expect session.respond(line).lines == [offer]
   }
 
   for line in ["road", "r", ""] {
-    expect session.respond(line) == paragraphs([drawing.picture(session.game, :out), [offer]])
+    expect session.respond(line).lines == paragraphs([drawing.picture(session.game, :out), [offer]])
   }
 
-  for line in ["help", "?"] { expect session.respond(line) == playing.respond("help") }
+  for line in ["help", "?"] {
+    expect session.respond(line).lines == playing.respond("help").lines
+  }
+
   expect session == waiting
-  expect session.respond(each("quit", "q")) == playing.respond("quit") and session.is_over()
+  expect session.respond(each("quit", "q")).lines == playing.respond("quit").lines
+    and session.is_over()
 }
 
 test "the journey home can't be started early, or twice" {
@@ -198,17 +202,17 @@ test "going home, he moves first from your places, and remembers what he has sai
 
 test "a move is taken back with his reply and his remark, and spelled in full" {
   var session = Session.new(1, :gentle)
-  told = session.respond("p 200 d")
+  told = session.respond("p 200 d").lines
   expect told.join(" ").contains("Your 200 looked like such good company.")
   for line in ["hint", "w 200 4", "undo 2", "home", "road"] { _ = session.respond(line) }
 
-  expect session.respond(each("undo", "U")) == paragraphs([
+  expect session.respond(each("undo", "U")).lines == paragraphs([
     drawing.picture(setup.deal(1), :out),
     ["You take back 'pull 200 darpadalana'. Madhab Babu has seen nothing."],
     ["Your move. Ready to pull: 200, 400, 500, 600, 700, 800, 900, 1000."],
   ])
   expect session == Session.new(1, :gentle)
-  expect session.respond("p 200 d") == told
+  expect session.respond("p 200 d").lines == told
 }
 
 test "there's nothing to take back before your first move of either journey" {
@@ -216,7 +220,7 @@ test "there's nothing to take back before your first move of either journey" {
   _ = going_home.respond("home")
   for start in [Session.new(1, :gentle), going_home] {
     var session = copy start
-    expect session.respond("undo") == ["There's no move to take back."] and session == start
+    expect session.respond("undo").lines == ["There's no move to take back."] and session == start
   }
 }
 
@@ -226,7 +230,7 @@ test "a move stands if it rolled a chariot, or if his reply did" {
     ("p 200", "pull 200 taladhwaja", "Madhab Babu's"),
   )
   var session = session_at(everyone_at(5))
-  news = session.respond(line).first_where(told => told.contains("Gongs"))
+  news = session.respond(line).lines.first_where(told => told.contains("Gongs"))
   expect news?.starts_with(roller) == true
 
   rolled = session
@@ -273,19 +277,19 @@ test "help suits both journeys" {
 test "the opening and help both list undo, and help explains it" {
   var session = Session.new(1, :gentle)
   listed = "  moves, hint, undo, road, help, quit"
-  expect session.opening().has(listed) and session.respond("help").has(listed)
+  expect session.opening().has(listed) and session.respond("help").lines.has(listed)
   expect session.answer("help").contains("'undo' (or: u) takes back your last move and his reply.")
 }
 
 test "looking and asking aren't moves" {
   var session = Session.new(1, :gentle)
-  expect not session.respond(each("moves", "hint", "road", "help", "")).is_empty()
+  expect not session.respond(each("moves", "hint", "road", "help", "")).lines.is_empty()
   expect session == Session.new(1, :gentle)
 }
 
 test "any line gets an answer" (line: Text) {
   var session = Session.new(1, :gentle)
-  expect not session.respond(line).is_empty()
+  expect not session.respond(line).lines.is_empty()
 }
 
 test "a session plays the day that it was asked for" (day: u32) {

@@ -1,5 +1,6 @@
-// A festival in writing: a heading with its day and rival, and then a line for each of the player's
-// moves. Nothing else is left to luck, so playing those lines again brings back all the rest.
+// The player's history in writing: a heading with the day and the rival, and then a line for each
+// of the player's moves, and for `home`. Nothing else is left to luck, so playing those lines again
+// brings back all the rest.
 import ./search { Skill }
 import ./session { Session }
 
@@ -17,14 +18,15 @@ pub fn heading(session: Session) -> Text { "day {session.day} {session.skill.nam
 // Each line goes the same way as one that's typed, and has to add an entry, which `undo` doesn't.
 pub fn replay(text: Str) -> Session uses nothing {
   // No line is skipped.
-  claim if succeeds { result.entries.size == text.lines().size - 1 }
+  claim if succeeds { result.history.size == text.lines().size - 1 }
 
   lines = text.lines()
   first = lines.first() else fail Flaw.bad_heading
   var session = from_heading(first) else fail Flaw.bad_heading
   for index, line in lines[1..] {
-    if not session.is_over() { _ = session.respond(line) }
-    if session.entries.size != index + 1 { fail Flaw.not_allowed(index + 2) }
+    if session.is_over() or session.respond(line).change is not some(:added(_)) {
+      fail Flaw.not_allowed(index + 2)
+    }
   }
 
   session

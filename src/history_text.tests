@@ -1,6 +1,8 @@
 import random
 
-fn written(session: Session) -> Text { "{heading(session)}\n{session.entries.join("\n")}" }
+fn written(session: Session) -> Text {
+  "{heading(session)}\n{session.history.map(entry => entry.line()).join("\n")}"
+}
 
 // A short form of some line that a player might type, which may well be refused.
 fn any_line(edit rng: random.Rng) -> Text {
@@ -13,7 +15,7 @@ fn any_line(edit rng: random.Rng) -> Text {
   }
 }
 
-test "wherever a festival stops, its diary brings all of it back" {
+test "wherever a festival stops, its written history brings all of it back" {
   set_time_limit(120s)
   day = each(u32(0), u32(12), u32(58), u32(4294967295))
   var session = Session.new(day, :gentle), rng = random.new(day)
@@ -27,7 +29,7 @@ test "wherever a festival stops, its diary brings all of it back" {
   // Nothing may follow the end.
   for line in ["home", "pull 200", "hint", "undo"] {
     expect replay("{written(session)}\n{line}") fails :not_allowed(number)
-      and number == session.entries.size + 2
+      and number == session.history.size + 2
   }
 }
 
