@@ -36,6 +36,37 @@ spec fn Session.is_one_move_after(self, earlier: Session) -> Bool {
     }
 }
 
+// A line adds one entry, takes one back, or changes nothing that a later sitting would need.
+spec fn adds_or_takes_back_one_entry(before: Session, line: Str, after: Session) -> Bool {
+  if after.journey != before.journey {
+    after.history == before.history + [Entry.home]
+  } else if commands.parse(line) returned :undo {
+    after == before or before.is_one_move_after(after)
+  } else if after.game != before.game {
+    after.is_one_move_after(before) and after.ends_with_the_move_as_spelled()
+  } else {
+    after == Session { ..before, has_left: after.has_left }
+  }
+}
+
+spec fn Session.ends_with_the_move_as_spelled(self) -> Bool {
+  @history.last() is some(:move(spelling, _)) and commands.full_spelling returned spelling
+}
+
+// Unless a chariot has rolled, `undo` leaves no trace of the last move. It never waits for him.
+spec fn undo_leaves_no_trace(before: Session, line: Str, after: Session) -> Bool {
+  if commands.parse(line) returned :undo {
+    search.best_move never called
+      and if not before.game.is_over() {
+        every earlier: Session {
+          if before.is_one_move_after(earlier) and earlier.game.road == before.game.road {
+            after == earlier
+          }
+        }
+      }
+  }
+}
+
 // The change that a response reports is exactly what happened to the history.
 spec fn is_what_changed(change: Change?, before: [Entry], after: [Entry]) -> Bool {
   match change {

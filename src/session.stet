@@ -1,5 +1,5 @@
 // A festival as a conversation: it takes a line from the player, and returns the lines to print.
-part history
+part fair_play, history
 
 import ./advice
 import ./commands { Order }
@@ -59,77 +59,17 @@ pub fn Session.reopening(self) -> List<Text> {
 
 // It uses no port, so nothing after setup can depend on luck or on the clock.
 pub fn Session.respond(edit self, line: Str) -> Response uses nothing {
-  // The rival always finishes moving, so the player is never asked to move out of turn.
-  claim if (old @game).turn is :you { @game.turn is :you or @game.is_over() }
-  claim @skill == old @skill and @day == old @day
-
-  // Until the chariots arrive, every order that names a move is put to the rules. Mistakes,
-  // refusals and questions cost no move.
-  claim commands.parse(line) called
-  claim after commands.parse(_) returned :order(order) {
-    (old self).is_between_journeys() or Order.as_move(order, old @game) called
-  }
-
-  claim after Order.as_move(_, _) returned move { Game.play(_, move) called }
-  claim if @game != old @game {
-    (commands.parse(line) returned :order(_) and Game.play returned _)
-      or commands.parse(line) returned :undo
-      or @journey != old @journey
-  }
-
-  // The journey home starts exactly when the offer is taken, and the first journey's result stands.
-  claim if (old @game).is_over() and old @journey is :out and commands.parse(line) returned :home {
-    @journey == :home(old @game)
-  } else {
-    @journey == old @journey
-  }
-
-  // A move that has been played isn't taken back by the same line.
-  claim if Game.play returned _ and @journey == old @journey {
-    most_moves_left(@game) < most_moves_left(old @game)
-  }
-
-  // The player's move is the one that they ordered, and the rival's is what his search has just
-  // found, looking as far ahead as his skill allows.
-  claim before Game.play(position, move) {
-    (position == old @game and Order.as_move(_, position) returned move)
-      or (position.turn is :rival
-        and last search.best_move(position, (old @skill).depth) returned some(move))
-  }
-
-  // A line adds one entry, takes one back, or changes nothing that a later sitting would need.
-  claim if @journey != old @journey {
-    @history == old @history + [Entry.home]
-  } else if commands.parse(line) returned :undo {
-    self == old self or (old self).is_one_move_after(self)
-  } else if @game != old @game {
-    @is_one_move_after(old self) and any commands.full_spelling(_, _) returned spelling {
-      @history.last() is some(:move(entered, _)) and entered == spelling
-    }
-  } else {
-    self == Session { ..old self, has_left: @has_left }
-  }
-
-  claim is_what_changed(result.change, old @history, @history)
-
-  // Unless a chariot has rolled, `undo` leaves no trace of the last move. It never waits for him.
-  claim if commands.parse(line) returned :undo and not (old @game).is_over() {
-    every earlier: Session {
-      if (old self).is_one_move_after(earlier) and earlier.game.road == (old @game).road {
-        self == earlier
-      }
-    }
-  }
-
-  claim if commands.parse(line) returned :undo { search.best_move never called }
-
-  // Whatever is typed, no chariot goes backward during a journey.
-  claim if @journey == old @journey { has_only_moved_forward(old @game, @game) }
-
-  // There's no other way to a new position.
+  // Whose move is played, as fair_play.stet spells out. There's no other way to a new position.
+  claim is_fair_play(old self, line, self)
+  claim before Game.play(position, move) { is_ordered_or_searched(old self, position, move) }
+  claim before Session.go_home(_) { commands.parse(line) returned :home }
   claim never uses Game.after except [Game.play, search.best_move]
   claim never uses Game.new except [Session.go_home]
-  claim before Session.go_home(_) { commands.parse(line) returned :home }
+
+  // What becomes of the history, as history.stet spells out.
+  claim adds_or_takes_back_one_entry(old self, line, self)
+  claim undo_leaves_no_trace(old self, line, self)
+  claim is_what_changed(result.change, old @history, @history)
 
   command = commands.parse(line) catch mistake {
     return only_say(if @is_between_journeys() { offer } else { mistake.message })
@@ -150,10 +90,6 @@ pub fn Session.respond(edit self, line: Str) -> Response uses nothing {
 
 fn only_say(text: Str) -> Response { Response { lines: wrapped(text) } }
 
-spec fn has_only_moved_forward(before: Game, after: Game) -> Bool {
-  every index in 0..3 { before.road.posts[index] <= after.road.posts[index] }
-}
-
 pub fn Session.leave(edit self) -> List<Text> {
   @has_left = true
   farewell(@day, @file_name)
@@ -161,17 +97,14 @@ pub fn Session.leave(edit self) -> List<Text> {
 
 // The road is printed before the news, so that the news is still in view on a short screen.
 fn Session.obey(edit self, order: Order) -> Response {
-  claim if (old @game).turn is :you { @game.turn is :you or @game.is_over() }
+  claim he_finishes_moving(old @game, @game)
   claim if Game.play returned _ { most_moves_left(@game) < most_moves_left(old @game) }
   claim Game.play returned _ or self == old self
   claim if Game.play returned _ { @is_one_move_after(old self) }
   claim has_only_moved_forward(old @game, @game)
 
   // The entry is the move that was ordered, spelled in full.
-  claim not Game.play returned _ or any commands.full_spelling(_, _) returned spelling {
-    @history.last() is some(:move(entered, _)) and entered == spelling
-  }
-
+  claim not Game.play returned _ or @ends_with_the_move_as_spelled()
   claim before commands.full_spelling(position, move) {
     position == old @game and Order.as_move(_, position) returned move
   }
