@@ -18,10 +18,12 @@ pub fn Journey.total(self, game: Game, steward: Steward) -> Int {
 
 // Returns none if the totals are level.
 pub fn Journey.leader(self, game: Game) -> Steward? {
-  if self is :out { return game.leader() }
-
   lead = @total(game, :you) - @total(game, :rival)
   if lead > 0 { :you } else if lead < 0 { :rival } else { none }
+}
+
+pub proof fn more_turns_win_the_first_journey(out: Game, steward: Steward) {
+  claim (Journey.out.leader(out) == steward) == (out.score(steward) > out.score(steward.other()))
 }
 
 pub proof fn the_higher_total_wins(out: Game, home: Game) {

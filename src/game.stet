@@ -98,12 +98,6 @@ pub fn Game.score(self, steward: Steward) -> Int {
 
 pub fn Game.is_over(self) -> Bool { @road.have_all_arrived() }
 
-// Returns none if the stewards are level.
-pub fn Game.leader(self) -> Steward? {
-  lead = @score(:you) - @score(:rival)
-  if lead > 0 { :you } else if lead < 0 { :rival } else { none }
-}
-
 // Returns the reason that a move isn't allowed, or none if it is.
 pub fn Game.refusal(self, move: Move) -> Refusal? {
   group = @groups[move.group]

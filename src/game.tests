@@ -1,4 +1,5 @@
 import random
+import ./festival { Journey }
 import ./positions { everyone_at, move_of, played, random_move }
 
 fn Game.why_not(self, hundreds: Int, action: Action) -> Refusal? {
@@ -8,20 +9,20 @@ fn Game.why_not(self, hundreds: Int, action: Action) -> Refusal? {
 test "a chariot stands while it's a hundred short" {
   game = played(everyone_at(5), [(9, :pull(:taladhwaja)), (4, :pull(:taladhwaja))])
   expect game.hands(:taladhwaja) == 13 and game.road == Road.new()
-  expect game.score(:you) == 0 and game.leader() is none
+  expect game.score(:you) == 0 and Journey.out.leader(game) is none
 }
 
 test "it rolls with exactly enough hands, and both sides' pullers retire" {
   game = played(everyone_at(5), [(9, :pull(:taladhwaja)), (5, :pull(:taladhwaja))])
   expect game.hands(:taladhwaja) == 0 and game.road.posts == [8, 2, 0]
-  expect game.score(:you) == 9 and game.score(:rival) == 5 and game.leader() == :you
+  expect game.score(:you) == 9 and game.score(:rival) == 5 and Journey.out.leader(game) == :you
   expect game.why_not(9, :walk(6)) == :already_retired
   expect game.why_not(20, :pull(:taladhwaja)) == :out_of_reach
 }
 
 test "a crowd that's larger than it need be all get their turn" {
   game = played(everyone_at(5), [(12, :pull(:taladhwaja)), (20, :pull(:taladhwaja))])
-  expect game.score(:you) == 12 and game.score(:rival) == 20 and game.leader() == :rival
+  expect game.score(:you) == 12 and game.score(:rival) == 20 and Journey.out.leader(game) == :rival
 }
 
 test "small parties walk further than large crowds" {

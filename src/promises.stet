@@ -88,10 +88,8 @@ pub proof fn nobody_is_lost(game: Game, move: Move, id: GroupId) {
   claim if id != move.group { game.after(move).groups[id].post == game.groups[id].post }
 }
 
-pub proof fn more_turns_win(game: Game, steward: Steward) {
+pub proof fn the_score_is_the_turns_given(game: Game, steward: Steward) {
   claim game.score(steward) == turns_given(game, steward)
-  claim (game.leader() == steward)
-    == (turns_given(game, steward) > turns_given(game, steward.other()))
 }
 
 spec fn turns_given(game: Game, steward: Steward) -> Int {

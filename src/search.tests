@@ -1,5 +1,6 @@
 import random
 import tasks
+import ./festival { Journey }
 import ./game { Action }
 import ./positions { both_at, everyone_at, move_of, played, random_move, random_turns }
 import ./setup { deal }
@@ -58,7 +59,7 @@ test "even when he's gentle, he beats a steward who moves at random" {
     game = game.after(if game.turn is :rival { best } else { random_move(game, edit rng) })
   }
 
-  expect game.is_over() and game.leader() == :rival
+  expect game.is_over() and Journey.out.leader(game) == :rival
 }
 
 test "he rates a group by how many walks it is from a rope" {
