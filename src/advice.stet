@@ -1,7 +1,7 @@
 // What the player is told about the moves that are open: the prompt, `moves` and `hint`.
 import ./commands
 import ./game { Game }
-import ./names
+import ./names { typed_size }
 import ./page { wrapped }
 import ./search { Skill }
 
@@ -9,7 +9,7 @@ pub fn prompt(game: Game) -> List<Text> {
   var sizes = List<Text>()
   for move in game.legal_moves() {
     if move.action is :pull(_) {
-      sizes.push_unique("{100 * game.groups[move.group].hundreds}")
+      sizes.push_unique("{typed_size(game.groups[move.group].hundreds)}")
     }
   }
 
@@ -34,7 +34,7 @@ pub fn choices(game: Game) -> List<Text> {
 
     if not posts.is_empty() { options.push("walk to {posts.join(" ")}") }
     if options.is_empty() { continue }
-    place = "{"{100 * group.hundreds}".pad_start(5)} at post {group.post}:"
+    place = "{"{typed_size(group.hundreds)}".pad_start(5)} at post {group.post}:"
     lines.push(place.pad_end(18) + options.join(", "))
   }
 

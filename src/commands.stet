@@ -1,6 +1,6 @@
 // What the player can type, and which move it means.
 import ./game { Game, GroupId, Move }
-import ./names { headcount }
+import ./names { headcount, typed_size }
 import ./pilgrims { Hundreds, group_sizes }
 import ./road { Chariot, Post }
 
@@ -57,7 +57,7 @@ fn without_loose_commas(line: Str) -> Text {
 // The only comma that a size may have is the one that it's printed with, as in 1,100.
 fn parse_group(word: Str) -> Hundreds {
   group_sizes.first_where(hundreds => {
-    size = 100 * hundreds
+    size = typed_size(hundreds)
     word.replace(headcount(hundreds), "{size}").to_int() == size
   }) else fail Mistake.unknown_group
 }
@@ -142,7 +142,7 @@ fn only_rope_for(game: Game, group: GroupId) -> Chariot {
 pub fn spelling(game: Game, move: Move) -> Text {
   group = game.groups[move.group]
   if move.action is :pull(_) and game.road.ropes_at(group.post).size == 1 {
-    return "pull {100 * group.hundreds}"
+    return "pull {typed_size(group.hundreds)}"
   }
 
   full_spelling(game, move)
@@ -150,7 +150,7 @@ pub fn spelling(game: Game, move: Move) -> Text {
 
 // This names the chariot even where there's only one to pull.
 pub fn full_spelling(game: Game, move: Move) -> Text {
-  size = 100 * game.groups[move.group].hundreds
+  size = typed_size(game.groups[move.group].hundreds)
   match move.action {
     :walk(post) => "walk {size} to {post}"
     :pull(chariot) => "pull {size} {chariot.name}"

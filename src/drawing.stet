@@ -2,8 +2,8 @@
 import random
 import ./festival { Journey }
 import ./game { Game }
-import ./names { headcount }
-import ./pilgrims { Group, Steward }
+import ./names { headcount, typed_size }
+import ./pilgrims { Group, Steward, share }
 import ./road { Chariot, Post, last_post, metres_per_post, rope_length }
 import ./sheet { Sheet }
 
@@ -121,7 +121,7 @@ fn caption(game: Game, chariot: Chariot) -> List<Text> {
 
 // One steward's pilgrims in a file along their own side of the rope.
 fn pullers(game: Game, chariot: Chariot, steward: Steward) -> Text {
-  pins = total(game.groups.filter(group => group.steward == steward and group.holds(chariot)))
+  pins = share(game.groups.filter(group => group.holds(chariot)), steward)
   (pair, single) = if steward is :you { ("⠉", "⠁") } else { ("⣀", "⡀") }
   pair.repeat(pins / 2) + single.repeat(pins % 2)
 }
@@ -134,12 +134,13 @@ fn crowds(game: Game, steward: Steward) -> List<Text> {
       group => group.steward == steward and group.is_waiting() and group.post == post
     )
     for row, group in here.reversed() { labels.draw(row, column_of(post) - 1, label(group)) }
-    for placed in 0..total(here) by pins_per_row {
+    count = share(here, steward)
+    for placed in 0..count by pins_per_row {
       var rng = random.stream(Int(steward), post + placed)
       pins.draw(
         placed / pins_per_row,
         column_of(post),
-        scatter(min(total(here) - placed, pins_per_row), edit rng),
+        scatter(min(count - placed, pins_per_row), edit rng),
       )
     }
   }
@@ -147,11 +148,9 @@ fn crowds(game: Game, steward: Steward) -> List<Text> {
   pins.lines() + labels.lines()
 }
 
-fn total(groups: [Group]) -> Int { groups.sum(group => Int(group.hundreds)) }
-
 // The size has no comma, so that there's room for the arrow.
 fn label(group: Group) -> Text {
-  size = 100 * group.hundreds
+  size = typed_size(group.hundreds)
   before = if group.status == :waiting(:back) { "‹" } else { "" }
   after = if group.status == :waiting(:onward) { "›" } else { "" }
   " " + "{before}{size}".pad_start(plot_width - 1) + after

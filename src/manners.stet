@@ -2,8 +2,8 @@
 import ./festival { Journey }
 import ./game { Game, Move }
 import ./names { headcount }
-import ./pilgrims { Steward }
-import ./story { haul_between, share }
+import ./pilgrims { Steward, share }
+import ./story { haul_between }
 
 // Each holds the hundreds of the other steward's pilgrims that the mover did it to.
 type Slight = stranded(Int) | borrowed(Int) | joined(Int)

@@ -12,7 +12,11 @@ pub const home_towns: [Str; group_count] = [
   "Guwahati", "Rourkela", "Berhampur", "Kolkata", "Bhubaneswar",
 ]
 
-pub fn headcount(hundreds: Int) -> Text { (100 * hundreds).with_commas() }
+// A group's size as the player types it, as in 1100.
+pub fn typed_size(hundreds: Int) -> Int { 100 * hundreds }
+
+// A number of pilgrims as it's written in a sentence, as in 1,100.
+pub fn headcount(hundreds: Int) -> Text { typed_size(hundreds).with_commas() }
 
 // What stands at post 0, and what stands at the last post.
 pub table road_ends(journey: Journey) -> (Str, Str) {

@@ -34,3 +34,8 @@ pub fn Group.holds(self, chariot: Chariot) -> Bool { @status == :holding(chariot
 pub fn Group.heading_to(self, post: Post) -> Heading {
   if post > @post { :onward } else { :back }
 }
+
+// The hundreds of pilgrims in those of the groups that are this steward's.
+pub fn share(groups: [Group], steward: Steward) -> Int {
+  groups.sum(group => if group.steward == steward { Int(group.hundreds) } else { 0 })
+}

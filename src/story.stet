@@ -2,7 +2,7 @@
 import ./festival { Journey }
 import ./game { Game, Move, Refusal }
 import ./names { headcount }
-import ./pilgrims { Group, Steward, pace }
+import ./pilgrims { Group, Steward, pace, share }
 import ./road { Chariot }
 
 // All that there is to say about a chariot's roll.
@@ -20,10 +20,6 @@ pub fn haul_between(before: Game, after: Game) -> Haul? {
   }
 
   Haul { chariot, pullers, stranded }
-}
-
-pub fn share(groups: [Group], steward: Steward) -> Int {
-  groups.sum(group => if group.steward == steward { Int(group.hundreds) } else { 0 })
 }
 
 pub fn tell_move(before: Game, move: Move, after: Game, journey: Journey) -> Text {
