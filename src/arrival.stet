@@ -2,7 +2,7 @@
 // ever.
 part of game
 
-pub proof fn it_ends_only_at_the_temple(game: Game) {
+pub proof fn a_journey_ends_when_all_three_reach_the_last_post(game: Game) {
   claim game.is_over()
     == (game.road.posts[0] == 12 and game.road.posts[1] == 12 and game.road.posts[2] == 12)
 }

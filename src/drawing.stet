@@ -136,7 +136,7 @@ fn crowds(game: Game, steward: Steward) -> List<Text> {
     for row, group in here.reversed() { labels.draw(row, column_of(post) - 1, label(group)) }
     count = share(here, steward)
     for placed in 0..count by pins_per_row {
-      var rng = random.stream(Int(steward), post + placed)
+      var rng = pin_pattern(steward, post, placed)
       pins.draw(
         placed / pins_per_row,
         column_of(post),
@@ -146,6 +146,12 @@ fn crowds(game: Game, steward: Steward) -> List<Text> {
   }
 
   pins.lines() + labels.lines()
+}
+
+// This only makes a crowd look like a crowd, and isn't luck. The seed is fixed by where the pins
+// go, so the same crowd in the same place is always drawn alike, and no move depends on it.
+fn pin_pattern(steward: Steward, post: Post, placed: Int) -> random.Rng uses nothing {
+  random.stream(Int(steward), post + placed)
 }
 
 // The size has no comma, so that there's room for the arrow.

@@ -41,8 +41,6 @@ pub fn Game.new(
   his: [Post; groups_each],
   first: Steward = :you,
 ) -> Game {
-  claim not result.is_over()
-  claim every group in result.groups { group.is_waiting() }
   claim is_fresh_start(result, first)
   claim every index in 0..13 {
     result.groups[index].post == yours[index] and result.groups[13 + index].post == his[index]

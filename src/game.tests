@@ -114,7 +114,7 @@ fn Model.play(edit self, move: Move) {
   if @waiting.any(other => other.side != @side) { @side = 1 - @side }
 }
 
-test "any game agrees with the paper model, and ends at the temple" (
+test "any game agrees with the paper model, and ends with every chariot at the last post" (
   yours: [Post; 13],
   his: [Post; 13],
   seed: u32,

@@ -1,9 +1,13 @@
 // Why changing places is fair: the rules treat the two stewards exactly alike.
 part of game
 
+// A game holds the player's groups and then the rival's, in the same order of size, so this is
+// where his begin. It isn't taken from `groups_each`, so that a slip in that would show here.
+const half = 13
+
 // The other steward's group of the same size.
 spec fn twin(id: GroupId) -> GroupId {
-  if id < 13 { id + 13 } else { id - 13 }
+  if id < half { id + half } else { id - half }
 }
 
 spec fn copied(move: Move) -> Move { Move { group: twin(move.group), action: move.action } }
@@ -115,8 +119,8 @@ proof fn twins_pull_alike(one: Groups, other: Groups, chariot: Chariot) {
   claim hands_on(one, chariot) == hands_on(other, chariot)
 
   the_halves_are_exchanged(one, other)
-  prove hands_on(other[..13], chariot) == hands_on(one[13..], chariot)
-  prove hands_on(other[13..], chariot) == hands_on(one[..13], chariot)
+  prove hands_on(other[..half], chariot) == hands_on(one[half..], chariot)
+  prove hands_on(other[half..], chariot) == hands_on(one[..half], chariot)
 }
 
 proof fn twins_wait_alike(one: Groups, other: Groups, steward: Steward) {
@@ -130,7 +134,7 @@ proof fn twins_wait_alike(one: Groups, other: Groups, steward: Steward) {
 proof fn the_halves_are_exchanged(one: Groups, other: Groups) {
   require are_twins(one, other)
 
-  claim one[..] == one[..13] + one[13..] and other[..] == other[..13] + other[13..]
-  claim other[..13] == one[13..].map(group => handed_over(group))
-  claim other[13..] == one[..13].map(group => handed_over(group))
+  claim one[..] == one[..half] + one[half..] and other[..] == other[..half] + other[half..]
+  claim other[..half] == one[half..].map(group => handed_over(group))
+  claim other[half..] == one[..half].map(group => handed_over(group))
 }
